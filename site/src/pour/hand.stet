@@ -1,0 +1,27 @@
+// What the barista's hand is doing at one tick. It's the only input that a pour has.
+//
+// Places are measured in cup radii from the middle of the cup, with y running down the screen.
+import shading { Vec2, round, vec2 }
+
+pub const ticks_per_second = 60
+
+// An upright pitcher pours nothing.
+pub type Grip = upright | high | low
+
+const thousandths = 1000
+const reach = 4 * thousandths
+pub type Offset = Int where -reach <= it <= reach
+
+// x and y are in whole thousandths, so that a saved pour reads back exactly.
+pub data Hand { x: Offset, y: Offset, grip: Grip }
+
+// Where the pitcher waits when nobody is holding it over the cup.
+pub const resting = Hand { x: 1180, y: -620, grip: :upright }
+
+pub fn Hand.at(place: Vec2, grip: Grip) -> Hand {
+  Hand { x: to_offset(place.x), y: to_offset(place.y), grip }
+}
+
+pub fn Hand.place(self) -> Vec2 { vec2(F32(@x), F32(@y)) / F32(thousandths) }
+
+fn to_offset(radii: F32) -> Offset { round(radii * thousandths).to_int_clamped(-reach, reach) }
