@@ -1,0 +1,59 @@
+import shading { vec2 }
+import ./hand { Grip }
+
+fn hold(edit cup: Cup, place: Vec2, grip: Grip, ticks: Int) {
+  for _ in 0..ticks { cup.step(Hand.at(place, grip)) }
+}
+
+fn poured(place: Vec2, grip: Grip, ticks: Int) -> Cup {
+  var cup = Cup(place)
+  hold(edit cup, place, grip, ticks)
+  cup
+}
+
+test "an upright pitcher pours nothing" {
+  expect poured(vec2(0, 0), :upright, 30).ledger == Ledger()
+}
+
+test "a high pour all dives" {
+  cup = poured(vec2(0.3, 0), :high, 40)
+  expect cup.ledger.below > 400
+  expect (cup.ledger.on_top, cup.ledger.spilled, cup.sinking.size) == (0, 0, cup.ledger.below)
+}
+
+test "once the spout is down, every speck floats, around the place where it landed" {
+  var cup = poured(vec2(0.4, 0), :low, 30)
+  before = copy cup.ledger
+  hold(edit cup, vec2(0.4, 0), :low, 20)
+  expect cup.ledger.below == before.below
+  expect cup.ledger.on_top > before.on_top + 700
+  expect cup.foam_under(vec2(0.4, 0.05)) > 80 and cup.foam_under(vec2(-0.4, 0)) == 0
+}
+
+test "the same speck floats on foam, and dives beside it" {
+  var cup = poured(vec2(0.4, 0), :low, 50)
+  drop = Drop { ..cup.pitcher.release(1), speed: 680 }
+  expect cup.fate_of(Drop { ..drop, target: vec2(0.4, 0.05) }) == :floats
+  expect cup.fate_of(Drop { ..drop, target: vec2(-0.4, 0.05) }) == :dives
+}
+
+test "milk that misses the cup makes a puddle where it falls" {
+  cup = poured(vec2(1.3, 0.2), :low, 40)
+  expect cup.ledger.in_cup() == 0 and cup.ledger.spilled > 900
+  expect cup.puddles.all(puddle => (puddle.at - vec2(1.3, 0.2)).length() < 0.06)
+}
+
+test "pouring on fills the cup, runs over, and empties the pitcher" {
+  set_time_limit(120s)
+  cup = poured(vec2(0, 0), :high, 1820)
+  expect (cup.ledger.in_pitcher, cup.ledger.below, cup.ledger.spilled) == (0, 22_500, 4500)
+  expect cup.falling.is_empty()
+  expect cup.puddles.all(puddle => 1.1 < puddle.at.length() < 1.2)
+}
+
+test "however wildly she pours, the foam stays in the cup" (moves: [(i8, i8, Grip); 5]) {
+  set_time_limit(120s)
+  var cup = poured(vec2(0, 0), :low, 22)
+  for (x, y, grip) in moves { hold(edit cup, vec2(F32(x), F32(y)) / 100, grip, 3) }
+  expect cup.surface.foam.all(white => white.at.length() < 0.99 and 1 <= white.elongation() < 4)
+}
