@@ -1,0 +1,70 @@
+// A pour is recorded as the hand's movements, and replayed by making them again over a fresh cup.
+import ./cup { Cup }
+import ./hand { Hand }
+
+// `hands` has one for each tick.
+pub data Recording { start: Hand, hands: List<Hand> }
+
+// The cup that these movements make. An Attempt and a Replay are both proved to hold this one.
+spec fn cup_after(start: Hand, hands: [Hand]) -> Cup {
+  if hands.is_empty() { return Cup(start.place()) }
+  stepped(cup_after(start, hands[..hands.size - 1]), hands[hands.size - 1])
+}
+
+fn stepped(take cup: Cup, hand: Hand) -> Cup {
+  cup.step(hand)
+  cup
+}
+
+// A pour that's being made, and recorded as it goes.
+pub type Attempt { pub readonly recording: Recording, pub readonly cup: Cup }
+  claim identical(@cup, cup_after(@recording.start, @recording.hands))
+
+pub fn Attempt.new(start: Hand) -> Attempt {
+  Attempt { recording: Recording { start, hands: [] }, cup: Cup(start.place()) }
+}
+
+pub fn Attempt.step(edit self, hand: Hand) {
+  claim @recording.hands == old @recording.hands + [hand]
+
+  @recording.hands.push(hand)
+  @cup.step(hand)
+}
+
+// A recording that has been played as far as `tick`.
+pub type Replay {
+  pub readonly recording: Recording,
+  pub readonly tick: Size,
+  pub readonly cup: Cup,
+}
+  claim @tick <= @recording.hands.size
+  claim identical(@cup, cup_after(@recording.start, @recording.hands[..@tick]))
+
+pub fn Replay.new(recording: Recording) -> Replay {
+  claim result.recording == recording and result.tick == 0
+
+  Replay { recording, tick: 0, cup: Cup(recording.start.place()) }
+}
+
+pub fn Replay.is_over(self) -> Bool { @tick == @recording.hands.size }
+
+pub fn Replay.step(edit self) {
+  claim @recording == old @recording
+  claim @tick == min(old @tick + 1, @recording.hands.size)
+
+  if @is_over() { return }
+  @cup.step(@recording.hands[@tick])
+  @tick += 1
+}
+
+// The cup that a recording ends with.
+pub fn Recording.outcome(self) -> Cup {
+  var replay = Replay(self)
+  while not replay.is_over() { replay.step() }
+  replay.cup
+}
+
+pub proof fn replays_give_the_same_cup(attempt: Attempt, replay: Replay) {
+  require replay.recording == attempt.recording and replay.is_over()
+  claim identical(replay.cup, attempt.cup)
+}

@@ -1,0 +1,25 @@
+test "a replay ends with every speck where the pour left it" (moves: [(i8, i8, hand.Grip); 4]) {
+  set_time_limit(120s)
+  start = Hand { x: 100, y: -200, grip: :low }
+  var attempt = Attempt(start)
+  for _ in 0..22 { attempt.step(start) }
+  for (x, y, grip) in moves {
+    for _ in 0..3 { attempt.step(Hand { x: Int(x) * 10, y: Int(y) * 10, grip }) }
+  }
+
+  expect attempt.cup.ledger.on_top > 0
+  expect attempt.recording.outcome() == attempt.cup
+}
+
+test "a replay stops at its last tick" {
+  var replay = Replay(Recording { start: hand.resting, hands: [hand.resting, hand.resting] })
+  replay.step()
+  expect not replay.is_over()
+
+  for _ in 0..5 { replay.step() }
+  expect replay.is_over() and replay.tick == 2
+}
+
+test "an empty recording leaves the pitcher full" {
+  expect Recording { start: hand.resting, hands: [] }.outcome().ledger.in_pitcher == 27_000
+}
