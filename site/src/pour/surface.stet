@@ -88,8 +88,8 @@ pub fn Surface.step(edit self, floated: Impact, dived: Impact) {
 fn stir(edit flow: Current, floated: Impact, dived: Impact) {
   if floated.count > 0 {
     // Foam slides away from the spout over a wide front, and a wiggle sends it farther.
-    forward = floated.count * 0.00047 + floated.drifts.x.abs() * 0.028
-    glide = (vec2(0, forward) + floated.drifts * 0.03) / F32(low_flow)
+    forward = floated.count * 0.00047 + floated.drifts.x.abs() * 0.034
+    glide = (vec2(0, forward) + floated.drifts * 0.025) / F32(low_flow)
     flow.push(floated.center(), glide, distance => 1 / (1 + distance * distance * 12))
   }
 
@@ -109,7 +109,7 @@ fn jostle(layers: [F32], cell: Cell) -> Vec2 {
   (bottom_left, bottom_right) = (crowding(layers[cell.bottom]), crowding(layers[cell.bottom + 1]))
   rightward = mix(top_left - top_right, bottom_left - bottom_right, cell.down)
   downward = mix(top_left - bottom_left, top_right - bottom_right, cell.across)
-  vec2(rightward, downward) * 0.0006
+  vec2(rightward, downward) * 0.0004
 }
 
 fn crowding(layers: F32) -> F32 { saturate(layers - 1.3) }
