@@ -1,0 +1,43 @@
+// Helpers for tests that open the page and look at its pictures.
+import test_tabs { BrowserTab, TestColor, open_blank_tab, role, wait }
+
+pub const replay_cup = "The replayed cup"
+
+// The tab's GPU is slow, so it only draws when a test looks.
+pub fn open_page() -> BrowserTab {
+  tab = open_blank_tab()
+  tab.add_gpu()
+  tab.resize(900, 640)
+  tab.set_frame_rate(15)
+  tab.visit("/")
+  tab.set_gpu_drawing(false)
+  tab
+}
+
+pub fn look(tab: BrowserTab) {
+  tab.set_gpu_drawing(true)
+  wait(140ms)
+}
+
+pub fn pass_time(tab: BrowserTab, time: Duration) {
+  tab.set_gpu_drawing(false)
+  wait(time)
+}
+
+// Where a place is on a cup's canvas. x and y are in cup radii from the middle of the cup.
+fn to_pixels(tab: BrowserTab, canvas: Str, x: F64, y: F64) -> (F64, F64) {
+  box = tab.bounding_box(role(:img, canvas))
+  radius = min(box.width, box.height) / 3.0
+  (box.width / 2.0 + x * radius, box.height / 2.0 + (y + 0.15) * radius)
+}
+
+pub fn color_in(tab: BrowserTab, canvas: Str, x: F64, y: F64) -> TestColor {
+  (left, top) = to_pixels(tab, canvas, x, y)
+  tab.color_at(role(:img, canvas), left, top)
+}
+
+pub fn is_foam(color: TestColor) -> Bool { color.r > 200 and color.r > color.b > 170 }
+
+pub fn is_crema(color: TestColor) -> Bool {
+  color.r > color.g + 30 and color.g > color.b + 20 and color.b < 90
+}
