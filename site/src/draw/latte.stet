@@ -34,7 +34,7 @@ fn add_specks(edit pass: RenderPass, specks: [Speck], radius: F32, scale: F32, i
     gpu.Buffer.of(specks),
     :sum,
     speck => Quad {
-      center: speck.at * scale,
+      center: speck.at() * scale,
       across: speck.grain() * (radius * scale * speck.elongation()),
       down: speck.grain().perpendicular() * (radius * scale / speck.elongation()),
     },

@@ -55,5 +55,5 @@ test "however wildly she pours, the foam stays in the cup" (moves: [(i8, i8, Gri
   set_time_limit(120s)
   var cup = poured(vec2(0, 0), :low, 22)
   for (x, y, grip) in moves { hold(edit cup, vec2(F32(x), F32(y)) / 100, grip, 3) }
-  expect cup.surface.foam.all(white => white.at.length() < 0.99 and 1 <= white.elongation() < 4)
+  expect cup.surface.foam.all(white => white.at().length() < 0.99 and 1 <= white.elongation() < 4)
 }

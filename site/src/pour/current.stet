@@ -13,7 +13,8 @@ const points = Lattice { side: 65 }
 const persistence: F32 = 0.92
 
 // `eddies` is a stream function: the surface flows along its contours, so it never bunches up.
-pub type Current { eddies: List<F32>, velocities: List<Vec2> }
+// The other two lists have the velocity at each point.
+pub type Current { eddies: List<F32>, rightward: List<F32>, downward: List<F32> }
 
 // The velocity at a place, and how fast it changes to the right of there and below it.
 pub data Motion { velocity: Vec2, by_x: Vec2, by_y: Vec2 }
@@ -22,10 +23,8 @@ pub data Motion { velocity: Vec2, by_x: Vec2, by_y: Vec2 }
 pub data Spring { at: Vec2, area: F32 }
 
 pub fn Current.new() -> Current {
-  Current {
-    eddies: List.filled(points.size(), F32(0)),
-    velocities: List.filled(points.size(), Vec2.zero()),
-  }
+  zeros = List.filled(points.size(), F32(0))
+  Current { eddies: zeros, rightward: zeros, downward: zeros }
 }
 
 // Adds `velocity` to the flow at `center`. `falloff` gives the share that's felt at a distance.
@@ -48,7 +47,8 @@ pub fn Current.step(edit self, spring: Spring) {
   each_inner_point((index, place) => {
     across = confined[index + 1] - confined[index - 1]
     down = confined[index + points.side] - confined[index - points.side]
-    @velocities[index] = vec2(down, -across) / (2 * points.spacing()) + spring.flow_at(place)
+    velocity = vec2(down, -across) / (2 * points.spacing()) + spring.flow_at(place)
+    (@rightward[index], @downward[index]) = (velocity.x, velocity.y)
   })
 
   @eddies = faded(@eddies)
@@ -67,7 +67,7 @@ fn faded(eddies: [F32]) -> List<F32> {
 
 // The spring's mirror image in the wall, and an even squeeze toward the middle, together cancel
 // the part of its flow that would cross the wall.
-fn Spring.flow_at(self, place: Vec2) -> Vec2 {
+inline fn Spring.flow_at(self, place: Vec2) -> Vec2 {
   core = stream_radius * stream_radius
   outward = (place - @at) / max((place - @at).length_squared(), core)
   to_mirror = @at.length_squared() * place.length_squared() - 2 * place.dot(@at) + 1
@@ -75,11 +75,13 @@ fn Spring.flow_at(self, place: Vec2) -> Vec2 {
   (outward + mirrored - place) * (@area / tau)
 }
 
-pub fn Current.motion_at(self, place: Vec2) -> Motion {
+inline fn Current.velocity(self, index: Int) -> Vec2 { vec2(@rightward[index], @downward[index]) }
+
+pub inline fn Current.motion_at(self, place: Vec2) -> Motion {
   cell = points.cell(place)
-  (top_left, bottom_left) = (@velocities[cell.top], @velocities[cell.bottom])
-  along_top = @velocities[cell.top + 1] - top_left
-  along_bottom = @velocities[cell.bottom + 1] - bottom_left
+  (top_left, bottom_left) = (@velocity(cell.top), @velocity(cell.bottom))
+  along_top = @velocity(cell.top + 1) - top_left
+  along_bottom = @velocity(cell.bottom + 1) - bottom_left
   (top, bottom) = (top_left + along_top * cell.across, bottom_left + along_bottom * cell.across)
   Motion {
     velocity: top.mix(bottom, cell.down),

@@ -14,13 +14,13 @@ pub data Cell { top: Int, bottom: Int, across: F32, down: F32 }
 
 pub fn Lattice.size(self) -> Int { @side * @side }
 
-pub fn Lattice.spacing(self) -> F32 { 2 * reach / F32(@side - 1) }
+pub inline fn Lattice.spacing(self) -> F32 { 2 * reach / F32(@side - 1) }
 
-pub fn Lattice.place(self, column: Int, row: Int) -> Vec2 {
+pub inline fn Lattice.place(self, column: Int, row: Int) -> Vec2 {
   vec2(F32(column), F32(row)) * @spacing() - reach
 }
 
-pub fn Lattice.cell(self, place: Vec2) -> Cell {
+pub inline fn Lattice.cell(self, place: Vec2) -> Cell {
   at = (place + reach) / @spacing()
   (column, row) = (at.x.to_int_clamped(0, @side - 2), at.y.to_int_clamped(0, @side - 2))
   top = row * @side + column

@@ -8,32 +8,41 @@ pub const farthest: F32 = 0.985
 // A longer speck would stick out of the curve that it belongs to.
 const most_stretch: F32 = 6
 
-// `stretch` is zero for a circle. Its length grows with the ellipse's, and its angle is twice that
-// of the long axis, since an ellipse looks the same after half a turn.
-pub data Speck { at: Vec2, stretch: Vec2 = Vec2.zero() }
+// Its two vectors are kept as plain numbers, which a browser can change without making garbage.
+pub type Speck { x: F32, y: F32, stretch_x: F32 = 0, stretch_y: F32 = 0 }
 
-pub fn Speck.ride(edit self, motion: Motion) {
-  @at = inside_wall(@at + motion.velocity)
+pub fn Speck.new(at: Vec2) -> Speck { Speck { x: at.x, y: at.y } }
+
+pub inline fn Speck.at(self) -> Vec2 { vec2(@x, @y) }
+
+// This is zero for a circle. Its length grows with the ellipse's, and its angle is twice that of
+// the long axis, since an ellipse looks the same after half a turn.
+inline fn Speck.stretch(self) -> Vec2 { vec2(@stretch_x, @stretch_y) }
+
+pub inline fn Speck.ride(edit self, motion: Motion) {
+  moved = inside_wall(@at() + motion.velocity)
+  (@x, @y) = (moved.x, moved.y)
 
   shear = vec2(motion.by_x.x - motion.by_y.y, motion.by_x.y + motion.by_y.x)
   spin = motion.by_x.y - motion.by_y.x
-  stretched = @stretch + shear * sqrt(1 + @stretch.length_squared())
-  turned = stretched.rotate(vec2(1, spin)) / sqrt(1 + spin * spin)
-  @stretch = limited(turned, most_stretch)
+  sheared = @stretch() + shear * sqrt(1 + @stretch().length_squared())
+  turned = limited(sheared.rotate(vec2(1 - spin * spin / 2, spin)), most_stretch)
+  (@stretch_x, @stretch_y) = (turned.x, turned.y)
 }
 
 // How many times longer it is than when it was round. It's that many times narrower too.
 pub fn Speck.elongation(self) -> F32 {
-  sqrt(@stretch.length() + sqrt(1 + @stretch.length_squared()))
+  sqrt(@stretch().length() + sqrt(1 + @stretch().length_squared()))
 }
 
-// The direction of its long axis, which is halfway between the x axis and `stretch`.
+// The direction of its long axis, which is halfway between the x axis and its stretch.
 pub fn Speck.grain(self) -> Vec2 {
-  (@stretch + vec2(@stretch.length(), 0.0001)).normalize_or_zero()
+  (@stretch() + vec2(@stretch().length(), 0.0001)).normalize_or_zero()
 }
 
-pub fn inside_wall(place: Vec2) -> Vec2 { limited(place, farthest) }
+pub inline fn inside_wall(place: Vec2) -> Vec2 { limited(place, farthest) }
 
-fn limited(vector: Vec2, longest: F32) -> Vec2 {
-  vector * (longest / max(vector.length(), longest))
+inline fn limited(vector: Vec2, longest: F32) -> Vec2 {
+  scale = if vector.length_squared() > longest * longest { longest / vector.length() } else { 1 }
+  vector * scale
 }

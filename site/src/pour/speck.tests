@@ -1,5 +1,5 @@
 test "a speck is drawn out along the way that the flow stretches" {
-  var speck = Speck { at: Vec2.zero() }
+  var speck = Speck(Vec2.zero())
   expect speck.elongation() == 1
 
   for _ in 0..70 {
@@ -12,7 +12,7 @@ test "a speck is drawn out along the way that the flow stretches" {
 }
 
 test "a speck stops at the wall" {
-  var speck = Speck { at: vec2(0.9, 0) }
+  var speck = Speck(vec2(0.9, 0))
   speck.ride(Motion { velocity: vec2(0.5, 0), by_x: Vec2.zero(), by_y: Vec2.zero() })
-  expect 0.98 < speck.at.x < 0.99
+  expect 0.98 < speck.at().x < 0.99
 }

@@ -1,7 +1,7 @@
 // The top of the coffee: the foam that floats there, and how the stream moves it about.
 import math { tau }
 import shading { Vec2, direction, mix, random, saturate, sqrt, vec2 }
-import ./current { Current, Spring }
+import ./current { Current, Motion, Spring }
 import ./landing { Depth }
 import ./lattice { Cell, Lattice }
 import ./pitcher { high_flow, low_flow }
@@ -46,7 +46,7 @@ pub fn Surface.new() -> Surface {
   claim result.foam.is_empty()
 
   flecks = List.filled_by(fleck_count, k => {
-    Speck { at: direction(random(k) * tau) * (sqrt(random(k + fleck_count)) * speck.farthest) }
+    Speck(direction(random(k) * tau) * (sqrt(random(k + fleck_count)) * speck.farthest))
   })
 
   Surface { flecks, layers: List.filled(points.size(), F32(0)), current: Current() }
@@ -55,7 +55,7 @@ pub fn Surface.new() -> Surface {
 pub fn Surface.add_foam(edit self, place: Vec2) {
   claim @foam.size == old @foam.size + 1
 
-  @foam.push(Speck { at: place })
+  @foam.push(Speck(place))
 }
 
 pub fn Surface.is_still(self) -> Bool { @restless_ticks <= 0 }
@@ -76,10 +76,14 @@ pub fn Surface.step(edit self, floated: Impact, dived: Impact) {
   @restless_ticks -= 1
 
   stir(edit @current, floated, dived)
-  for edit fleck in @flecks { fleck.ride(@current.motion_at(fleck.at)) }
+  for edit fleck in @flecks { fleck.ride(@current.motion_at(fleck.at())) }
+
+  // Foam stiffens as it settles.
+  softness = F32(@restless_ticks) / F32(settling_ticks)
   for edit white in @foam {
-    white.at += jostle(@layers, points.cell(white.at)) * F32(@restless_ticks) / F32(settling_ticks)
-    white.ride(@current.motion_at(white.at))
+    motion = @current.motion_at(white.at())
+    slump = jostle(@layers, points.cell(white.at())) * softness
+    white.ride(Motion { ..motion, velocity: motion.velocity + slump })
   }
 
   measure(edit @layers, @foam)
@@ -104,7 +108,7 @@ fn stir(edit flow: Current, floated: Impact, dived: Impact) {
 }
 
 // Foam that's heaped up slumps toward its thinner side, which keeps a white patch smooth.
-fn jostle(layers: [F32], cell: Cell) -> Vec2 {
+inline fn jostle(layers: [F32], cell: Cell) -> Vec2 {
   (top_left, top_right) = (crowding(layers[cell.top]), crowding(layers[cell.top + 1]))
   (bottom_left, bottom_right) = (crowding(layers[cell.bottom]), crowding(layers[cell.bottom + 1]))
   rightward = mix(top_left - top_right, bottom_left - bottom_right, cell.down)
@@ -112,14 +116,14 @@ fn jostle(layers: [F32], cell: Cell) -> Vec2 {
   vec2(rightward, downward) * 0.0004
 }
 
-fn crowding(layers: F32) -> F32 { saturate(layers - 1.3) }
+inline fn crowding(layers: F32) -> F32 { saturate(layers - 1.3) }
 
 // Each speck is shared among the four points around it.
 fn measure(edit layers: [F32], foam: [Speck]) {
   share = speck_area / (points.spacing() * points.spacing())
   layers.fill(0)
   for white in foam {
-    cell = points.cell(white.at)
+    cell = points.cell(white.at())
     (top, bottom) = (share * (1 - cell.down), share * cell.down)
     layers[cell.top] += top * (1 - cell.across)
     layers[cell.top + 1] += top * cell.across

@@ -17,7 +17,7 @@ test "floating milk pushes a row of earlier foam into a curve" {
     surface.step(impact(low_flow, vec2(0, -0.15), Vec2.zero()), Impact())
   }
 
-  (left, middle, right) = (surface.foam[0].at, surface.foam[1].at, surface.foam[2].at)
+  (left, middle, right) = (surface.foam[0].at(), surface.foam[1].at(), surface.foam[2].at())
   expect middle.y > left.y + 0.1 and middle.y > right.y + 0.1
   expect left.x < -0.45 and right.x > 0.45
 }
@@ -30,8 +30,8 @@ test "a plunging stream drags the surface after it" {
     surface.step(Impact(), impact(high_flow, stride * F32(k), stride))
   }
 
-  expect surface.foam[1].at.y * way > 0.15
-  expect surface.foam[0].at.y.abs() < 0.08
+  expect surface.foam[1].at().y * way > 0.15
+  expect surface.foam[0].at().y.abs() < 0.08
 }
 
 test "foam is deep where the specks are, and nowhere else" {
