@@ -105,7 +105,8 @@ pub fn Lesson.recording(self) -> Recording {
   // The stream has to stop before the pitcher is put down, or it would drip on the way.
   rest = hand.resting.place()
   hands.extend(move(:upright, 8, from.x, from.y).hands(from))
-  hands.extend(move(:upright, 62, rest.x, rest.y).hands(from))
+  hands.extend(move(:upright, 30, rest.x, rest.y).hands(from))
+  hands.extend(List.filled(32, hand.resting))
   Recording { start: hands[0], hands }
 }
 

@@ -41,3 +41,5 @@ pub fn is_foam(color: TestColor) -> Bool { color.r > 200 and color.r > color.b >
 pub fn is_crema(color: TestColor) -> Bool {
   color.r > color.g + 30 and color.g > color.b + 20 and color.b < 90
 }
+
+pub fn is_steel(color: TestColor) -> Bool { 60 < color.r <= color.b < color.r + 15 }

@@ -7,15 +7,17 @@ pub const cup_radius: F32 = 1.085
 const saucer_radius: F32 = 1.45
 const handle_heading = vec2(0.82, 0.572)
 
-pub fn color_at(at: Vec2, glaze: Rgb, blur: F32) -> Rgb {
+pub fn ground(at: Vec2, glaze: Rgb, blur: F32) -> Rgb {
   on_saucer = cover(at.length() - saucer_radius, blur)
   saucer_shadow = cover((at - shadow_slant * 0.08).length() - saucer_radius, 0.09)
-  ground = (counter(at) * (1 - saucer_shadow * 0.72)).mix(saucer(at, glaze), on_saucer)
+  (counter(at) * (1 - saucer_shadow * 0.72)).mix(saucer(at, glaze), on_saucer)
+}
 
+pub fn cup_over(beneath: Rgb, at: Vec2, glaze: Rgb, blur: F32) -> Rgb {
   cup_shadow = cover((at - shadow_slant * 0.24).length() - 1.04, 0.16)
   handle_shadow = cover(off_handle(at - shadow_slant * 0.16).length() - 0.12, 0.09)
   nook = smoothstep(1.22, 1.04, at.length())
-  shaded = ground * ((1 - max(cup_shadow, handle_shadow) * 0.6) * (1 - nook * 0.45))
+  shaded = beneath * ((1 - max(cup_shadow, handle_shadow) * 0.6) * (1 - nook * 0.45))
 
   shaded
     .mix(handle(at, glaze), cover(off_handle(at).length() - 0.1, blur))
@@ -40,7 +42,7 @@ fn saucer(at: Vec2, glaze: Rgb) -> Rgb {
   radius = at.length()
   lip = smoothstep(saucer_radius - 0.06, saucer_radius, radius)
   slope = smoothstep(1.05, 1.4, radius) * 0.42 - lip * 1.9 + sin(radius * 90) * 0.008
-  mottled = glaze * (0.88 + 0.16 * noise(at * 7) - 0.3 * smoothstep(0.88, 0.97, noise(at * 85)))
+  mottled = glaze * (0.88 + 0.16 * noise(at * 7) + 0.08 * noise(at * 70))
   glossy(mottled.mix(porcelain, lip * 0.35), at.normalize_or_zero() * slope, 0.6)
 }
 

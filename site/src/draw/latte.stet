@@ -10,23 +10,31 @@ import ../pour/cup { Cup }
 import ../pour/speck { Speck }
 import ../pour/surface { speck_area }
 import ./light { glossy, shadow_slant }
+import ./plume
 
 pub const milk = rgb(0.95, 0.9, 0.8)
 const dark_crema = rgb(0.115, 0.03, 0.007)
 const golden_crema = rgb(0.43, 0.17, 0.04)
 const caramel = rgb(0.7, 0.4, 0.16)
 
-const foam_radius: F32 = 0.034
+const foam_radius: F32 = 0.04
 const fleck_radius: F32 = 0.028
 
 // This makes the dabs of an unbroken layer add up to 1.0.
 const foam_weight: F32 = 3 * speck_area / (pi * foam_radius * foam_radius)
 
-// The map's red is the depth of foam, and its green is how flecked the crema is.
+// The map's red is the depth of foam, its green is how flecked the crema is, and its blue is the
+// milk that shows through from below.
 pub fn add_dabs(edit pass: RenderPass, cup: Cup) {
   scale = cup.surface_radius()
   add_specks(edit pass, cup.surface.foam, foam_radius, scale, rgba(foam_weight, 0, 0, 0))
   add_specks(edit pass, cup.surface.flecks, fleck_radius, scale, rgba(0, 0.5, 0, 0))
+  pass.draw_quads(
+    gpu.Buffer.of(cup.sinking),
+    :sum,
+    drop => Quad.square(plume.place(drop), 0.025 + 0.11 * plume.mixed(drop)),
+    (pixel, drop) => rgba(0, 0, dab(pixel) * 0.06 * (1 - plume.mixed(drop)).powi(3), 0),
+  )
 }
 
 fn add_specks(edit pass: RenderPass, specks: [Speck], radius: F32, scale: F32, ink: Rgba) {
@@ -56,6 +64,7 @@ pub fn color_at(pixel: Fragment, map: Texture, radius: F32, fullness: F32, blur:
   tone = 0.72 + fullness * 0.3 + noise(at * 3.5) * 0.2 - here.g * 0.24 - squeeze
   color = dark_crema
     .mix(golden_crema, max(tone, 0))
+    .mix(caramel, here.b / (0.8 + here.b))
     .mix(caramel, smoothstep(0.08, 0.5, here.r))
     .mix(milk, smoothstep(0.3, 0.95, here.r))
 

@@ -4,8 +4,10 @@ import graphics { Frame, RenderPass, Sampler, Texture }
 import shading { Camera2d, Rgb, Vec2, black, transparent, vec2 }
 import ../pour/cup { Cup }
 import ./crockery
+import ./jug
 import ./latte
 import ./light { cover }
+import ./puddles
 
 // The canvas's shorter side spans this many cup radii.
 const span: F32 = 3
@@ -33,12 +35,14 @@ pub fn draw(canvas: HTMLCanvasElement, cup: Cup, glaze: Rgb) {
     (edit pass) => {
       pass.camera = camera
       latte.add_dabs(edit pass, cup)
+      puddles.add_dabs(edit pass, cup.puddles)
     },
   )
 
   frame.render_to_screen(black, (edit pass) => {
     pass.camera = camera
     draw_table(edit pass, cup, map, glaze, blur)
+    jug.draw(edit pass, cup, blur)
   })
 }
 
@@ -47,8 +51,13 @@ fn draw_table(edit pass: RenderPass, cup: Cup, map: Texture, glaze: Rgb, blur: F
   pass.fill(pixel => {
     at = pixel.position_2d()
     in_coffee = cover(at.length() - radius, blur)
-    around = if in_coffee < 1 { crockery.color_at(at, glaze, blur) } else { black }
-    if in_coffee <= 0 { return around }
-    around.mix(latte.color_at(pixel, map, radius, fullness, blur), in_coffee)
+    var color = black
+    if in_coffee < 1 {
+      ground = puddles.over(crockery.ground(at, glaze, blur), map, pixel.uv)
+      color = crockery.cup_over(ground, at, glaze, blur)
+    }
+
+    if in_coffee <= 0 { return color }
+    color.mix(latte.color_at(pixel, map, radius, fullness, blur), in_coffee)
   })
 }

@@ -16,7 +16,7 @@ pub type Offset = Int where -reach <= it <= reach
 pub data Hand { x: Offset, y: Offset, grip: Grip }
 
 // Where the pitcher waits when nobody is holding it over the cup.
-pub const resting = Hand { x: 1180, y: -620, grip: :upright }
+pub const resting = Hand { x: 1230, y: 60, grip: :upright }
 
 pub fn Hand.at(place: Vec2, grip: Grip) -> Hand {
   Hand { x: to_offset(place.x), y: to_offset(place.y), grip }

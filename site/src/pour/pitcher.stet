@@ -1,6 +1,6 @@
 // The pitcher, which follows the hand, and the specks that fall from its spout.
 import math { tau }
-import shading { Vec2, direction, sqrt }
+import shading { Vec2, direction, mix, sqrt }
 import ./hand { Grip, Hand, ticks_per_second }
 import ./landing { Height, Speed, highest, lowest }
 
@@ -20,11 +20,13 @@ const responsiveness: F32 = 0.35
 pub const stream_radius: F32 = 0.05
 
 // `aim` is where its stream comes down, and `velocity` is how far that moved in the last tick.
+// `tilt` eases from 0.0 when it's upright to 1.0 when it's pouring.
 pub data Pitcher {
   aim: Vec2,
   velocity: Vec2 = Vec2.zero(),
   height: Height = highest,
   flow: Flow = 0,
+  tilt: F32 = 0,
 }
 
 pub fn Pitcher.follow(edit self, hand: Hand) {
@@ -33,6 +35,7 @@ pub fn Pitcher.follow(edit self, hand: Hand) {
 
   @velocity = (hand.place() - @aim) * responsiveness
   @aim += @velocity
+  @tilt = if hand.grip == :upright { mix(@tilt, 0, 0.15) } else { mix(@tilt, 1, 0.35) }
   @height = if hand.grip == :low {
     max(@height - lowering_rate, lowest)
   } else {
