@@ -1,0 +1,50 @@
+fn grip_after(edit controls: Controls, ticks: Int) -> Grip? {
+  for _ in 1..ticks { _ = controls.next_hand() }
+  controls.next_hand()?.grip
+}
+
+test "a mouse pours low while it's held, high over the cup, and not at all beside it" {
+  var controls = Controls()
+  expect controls.next_hand() is none
+
+  controls.press(vec2(0.1, -0.2), false)
+  expect controls.next_hand() == Hand { x: 100, y: -200, grip: :low }
+
+  controls.release()
+  expect grip_after(edit controls, 1) == :high
+
+  controls.point(vec2(0, 0.95))
+  expect grip_after(edit controls, 1) == :upright
+
+  controls.leave()
+  expect controls.next_hand() is none
+}
+
+test "a finger that rests pours low, even once it moves" {
+  var controls = Controls()
+  controls.press(vec2(0, 0), true)
+  expect grip_after(edit controls, 10) == :upright
+  expect grip_after(edit controls, 1) == :low
+
+  controls.point(vec2(0.4, 0))
+  expect grip_after(edit controls, 1) == :low
+}
+
+test "a finger that strokes at once pours high, even once it rests" {
+  var controls = Controls()
+  controls.press(vec2(0, 0), true)
+  controls.point(vec2(0, 0.1))
+  expect grip_after(edit controls, 60) == :high
+}
+
+test "the arrows move the pitcher, Space lowers it, and Shift holds the milk back" {
+  var controls = Controls()
+  controls.set_key(:right, true)
+  controls.set_key(:up, true)
+  controls.set_key(:lower, true)
+  expect controls.next_hand() == Hand { x: 20, y: -20, grip: :low }
+
+  controls.set_key(:up, false)
+  controls.set_key(:hold_back, true)
+  expect controls.next_hand() == Hand { x: 40, y: -20, grip: :upright }
+}

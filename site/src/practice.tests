@@ -1,0 +1,55 @@
+import ./lessons { Lesson }
+
+const pressed = Hand { x: 200, y: 0, grip: :low }
+
+// Returns the recordings of any attempts that end.
+fn hold(edit practice: Practice, held: Hand?, ticks: Int) -> List<Recording> {
+  var served = List<Recording>()
+  for _ in 0..ticks {
+    if practice.step(held) is some(recording) { served.push(recording) }
+  }
+
+  served
+}
+
+test "no milk is wasted until she presses over the cup" {
+  var practice = Practice(Lesson.heart.recording())
+  _ = hold(edit practice, Hand { ..pressed, grip: :high }, 30)
+  _ = hold(edit practice, Hand { ..pressed, x: 1300 }, 30)
+  expect not practice.is_pouring() and practice.cup().ledger.in_pitcher == 27_000
+}
+
+test "the replay starts over when she starts" {
+  var practice = Practice(Lesson.heart.recording())
+  _ = hold(edit practice, none, 40)
+  expect practice.replay.tick == 40
+
+  _ = hold(edit practice, pressed, 3)
+  expect practice.replay.tick == 3
+}
+
+test "a pour outlasts a pause, is served once, and replays the same beside a different one" {
+  var practice = Practice(Lesson.heart.recording())
+  expect hold(edit practice, pressed, 40).is_empty()
+  expect hold(edit practice, none, 90).is_empty()
+  expect hold(edit practice, pressed, 40).is_empty()
+  served = hold(edit practice, none, 300)
+  first = copy practice.cup()
+  expect served.size == 1 and first.ledger.on_top > 1000 and first.ledger.spilled == 0
+
+  practice.play(served[0])
+  _ = hold(edit practice, Hand { ..pressed, x: -400 }, 1)
+  expect practice.cup().ledger.in_cup() == 0
+
+  _ = hold(edit practice, Hand { ..pressed, x: -400 }, 300)
+  expect practice.replay.cup.ledger == first.ledger
+  expect practice.replay.cup.surface == first.surface
+}
+
+test "a cup isn't thrown away while she holds the empty pitcher over it" {
+  set_time_limit(120s)
+  var practice = Practice(Lesson.heart.recording())
+  expect hold(edit practice, pressed, 950).is_empty()
+  expect practice.cup().ledger.in_pitcher == 0
+  expect hold(edit practice, Hand { ..pressed, grip: :high }, 120).size == 1
+}
