@@ -1,53 +1,73 @@
-// The page: it steps the cups 60 times a second, and draws them on each frame.
+// The page: a replay on the left, and her own cup on the right.
 import browser
-import gpu
-import shading { rgb }
-import ./draw/scene
-import ./lessons { Lesson }
-import ./pour/hand { ticks_per_second }
-import ./pour/replay { Replay }
-
-const replay_glaze = rgb(0.06, 0.25, 0.27)
-
-var replay_canvas: HTMLCanvasElement? = none
-var has_gpu: Bool? = none
-
-// A browser may take its GPU away, as after a long sleep, and then have none for a while.
-task find_gpu {
-  loop {
-    @has_gpu = await gpu.start()
-    if @has_gpu == true {
-      await gpu.lost()
-      @has_gpu = none
-    }
-
-    await sleep(2s)
-  }
-}
-
-task play {
-  run while @has_gpu == true and @replay_canvas is some(canvas)
-
-  var replay = Replay(Lesson.rosetta.recording())
-  var last_frame = await Window.next_frame(), ticks_due = 0.25
-  loop {
-    now = await Window.next_frame()
-
-    // A hidden tab gets no frames, so the gap is limited.
-    ticks_due = min(ticks_due + (now - last_frame) / 1000.0 * F64(ticks_per_second), 4.25)
-    last_frame = now
-    while ticks_due >= 1.0 {
-      replay.step()
-      ticks_due -= 1.0
-    }
-
-    scene.draw(canvas, replay.cup, replay_glaze)
-  }
-}
+import ./studio
+import ./tally { Tally }
 
 view Page() {
-  <main>
-    <canvas role="img" aria-label="The replayed cup" on.mount={@replay_canvas = element}></canvas>
-    if @has_gpu == false { <p>"This page needs WebGPU."</p> }
+  <main
+    class="dark"
+    on.keydown={if event.key == "Shift" { studio.set_key(event, true) }}
+    on.keyup={studio.set_key(event, false)}
+  >
+    <header><h1>"Pour a Milk Heart"</h1></header>
+    <ReplayStation/>
+    <HerStation/>
+    if studio.has_gpu == false {
+      <p class="alert" role="alert">"This page needs a browser that has WebGPU."</p>
+    }
   </main>
+}
+
+view ReplayStation() {
+  <section class="station replay" aria-label="The replay">
+    <canvas
+      class="cup"
+      role="img"
+      aria-label="The replayed cup"
+      on.mount={studio.hang(:replay_cup, element)}
+    ></canvas>
+    <Figures tally={studio.replay_tally}/>
+  </section>
+}
+
+view HerStation() {
+  <section class="station hers" aria-label="Your pour">
+    <canvas
+      class="cup"
+      role="img"
+      aria-label="Your cup"
+      tabindex="0"
+      on.mount={studio.hang(:her_cup, element)}
+      on.keydown={studio.set_key(event, true)}
+      on.pointerdown={studio.press(event)}
+      on.pointermove={studio.point(event)}
+      on.pointerup={studio.release(event)}
+      on.pointercancel={studio.leave()}
+      on.pointerleave={studio.leave()}
+      on.contextmenu.prevent={}
+    ></canvas>
+    <Figures tally={studio.her_tally}/>
+  </section>
+}
+
+// Where the milk is, as a bar that's always the same length and as numbers.
+view Figures(tally: Tally) {
+  <footer>
+    <div class="bar">
+      <span class="in-pitcher" style.flex-grow="{tally.in_pitcher}"></span>
+      <span class="below" style.flex-grow="{tally.below}"></span>
+      <span class="on-top" style.flex-grow="{tally.on_top}"></span>
+      <span class="spilled" style.flex-grow="{tally.spilled}"></span>
+    </div>
+    <dl>
+      <Figure class="in-pitcher" label="Pitcher" tenths={tally.in_pitcher}/>
+      <Figure class="below" label="Below" tenths={tally.below}/>
+      <Figure class="on-top" label="On top" tenths={tally.on_top}/>
+      <Figure class="spilled" label="Spilled" tenths={tally.spilled}/>
+    </dl>
+  </footer>
+}
+
+view Figure(label: Str, tenths: Int, ...div) {
+  <div ...><dt>{label}</dt><dd>"{tenths / 10}.{tenths % 10} ml"</dd></div>
 }

@@ -1,5 +1,8 @@
-import test_tabs { css, wait }
-import ./viewing { color_in, is_crema, is_foam, is_steel, look, open_page, pass_time, replay_cup }
+import test_tabs { css, open_tab, wait }
+import ./viewing {
+  color_in, her_cup, her_figures, move_to, pour_low, is_crema, is_foam, is_steel, look, open_page,
+  pass_time, replay_cup,
+}
 
 with test_tabs
 
@@ -24,6 +27,82 @@ test "the pitcher is steel with milk in it" {
   tab = open_page()
   pass_time(tab, 400ms)
   look(tab)
-  expect is_foam(color_in(tab, replay_cup, 0.0, -0.5))
-  expect is_steel(color_in(tab, replay_cup, 0.22, -1.2))
+  expect is_foam(color_in(tab, replay_cup, 0.0, -0.7))
+  expect is_steel(color_in(tab, replay_cup, 0.22, -1.4))
+}
+
+test "holding floats foam under the pointer, and letting go sends a long stream below" {
+  set_time_limit(5m)
+  tab = open_page()
+  look(tab)
+  expect tab.texts(css(".hers dt")) == ["Pitcher", "Below", "On top", "Spilled"]
+  expect tab.texts(css(".hers dd")) == ["180.0 ml", "0.0 ml", "0.0 ml", "0.0 ml"]
+  expect is_crema(color_in(tab, her_cup, 0.4, 0.3))
+
+  pour_low(tab, 0.4, 0.1, 1500ms)
+  look(tab)
+  expect is_foam(color_in(tab, her_cup, 0.4, 0.3))
+  expect is_crema(color_in(tab, her_cup, -0.5, -0.12))
+  bare = color_in(tab, her_cup, -0.53, 0.33)
+
+  tab.pointer_up()
+  pass_time(tab, 400ms)
+  move_to(tab, -0.5, 0.3)
+  before = her_figures(tab)
+  pass_time(tab, 1s)
+  after = her_figures(tab)
+  look(tab)
+
+  // A high stream is 6 ml a second, and its milk shows pale through the crema.
+  expect 55 <= after[1] - before[1] <= 65
+  expect after[2] == before[2] > 150 and after.sum() == 1800
+  expect is_foam(color_in(tab, her_cup, -0.5, -0.12))
+  expect color_in(tab, her_cup, -0.53, 0.33).g > bare.g + 25
+}
+
+test "milk that misses the cup lies on the saucer, and counts as spilled" {
+  set_time_limit(5m)
+  tab = open_page()
+  pour_low(tab, -0.7, 0.3, 200ms)
+  move_to(tab, -1.25, 0.3)
+  pass_time(tab, 1s)
+  look(tab)
+  expect is_foam(color_in(tab, her_cup, -1.25, 0.38))
+  expect not is_foam(color_in(tab, her_cup, -1.0, 0.8))
+  expect her_figures(tab)[3] > 100 and her_figures(tab).sum() == 1800
+}
+
+test "she can pour with the keyboard alone" {
+  set_time_limit(5m)
+  tab = open_page()
+  tab.focus(css(".hers .cup"))
+  tab.key_down("left")
+  pass_time(tab, 400ms)
+  tab.key_up("left")
+  tab.key_down("space")
+  pass_time(tab, 1s)
+  tab.key_down("shift")
+  pass_time(tab, 300ms)
+  held_back = her_figures(tab)
+  look(tab)
+  expect is_foam(color_in(tab, her_cup, -0.48, 0.1)) and is_crema(color_in(tab, her_cup, 0.1, 0.1))
+  expect her_figures(tab) == held_back
+}
+
+test "her cup outlasts the loss of the GPU" {
+  set_time_limit(5m)
+  tab = open_page()
+  pour_low(tab, 0.0, 0.0, 1s)
+  tab.key_down("shift")
+  tab.lose_gpu(missing_for: 1s)
+  pass_time(tab, 2500ms)
+  look(tab)
+  expect is_foam(color_in(tab, her_cup, 0.0, 0.1))
+}
+
+test "a browser without WebGPU is told so" {
+  set_time_limit(5m)
+  tab = open_tab("/")
+  wait(100ms)
+  expect tab.is_visible("This page needs a browser that has WebGPU.")
 }

@@ -1,7 +1,8 @@
 // Helpers for tests that open the page and look at its pictures.
-import test_tabs { BrowserTab, TestColor, open_blank_tab, role, wait }
+import test_tabs { BrowserTab, TestColor, css, open_blank_tab, role, wait }
 
 pub const replay_cup = "The replayed cup"
+pub const her_cup = "Your cup"
 
 // The tab's GPU is slow, so it only draws when a test looks.
 pub fn open_page() -> BrowserTab {
@@ -34,6 +35,23 @@ fn to_pixels(tab: BrowserTab, canvas: Str, x: F64, y: F64) -> (F64, F64) {
 pub fn color_in(tab: BrowserTab, canvas: Str, x: F64, y: F64) -> TestColor {
   (left, top) = to_pixels(tab, canvas, x, y)
   tab.color_at(role(:img, canvas), left, top)
+}
+
+pub fn move_to(tab: BrowserTab, x: F64, y: F64) {
+  (left, top) = to_pixels(tab, her_cup, x, y)
+  tab.point_at(role(:img, her_cup), left, top)
+}
+
+pub fn pour_low(tab: BrowserTab, x: F64, y: F64, time: Duration) {
+  move_to(tab, x, y)
+  tab.pointer_down()
+  pass_time(tab, time)
+}
+
+// Her milk in the pitcher, below, on top and spilled, in tenths of a milliliter.
+pub fn her_figures(tab: BrowserTab) -> List<Int> {
+  tab.texts(css(".hers dd"))
+    .map(text => text.replace(".", "").replace(" ml", "").to_int() else panic("not a figure"))
 }
 
 pub fn is_foam(color: TestColor) -> Bool { color.r > 200 and color.r > color.b > 170 }

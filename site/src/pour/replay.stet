@@ -40,7 +40,7 @@ pub type Replay {
   claim @tick <= @recording.hands.size
   claim identical(@cup, cup_after(@recording.start, @recording.hands[..@tick]))
 
-pub fn Replay.new(recording: Recording) -> Replay {
+pub fn Replay.new(take recording: Recording) -> Replay {
   claim result.recording == recording and result.tick == 0
 
   Replay { recording, tick: 0, cup: Cup(recording.start.place()) }

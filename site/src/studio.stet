@@ -1,0 +1,104 @@
+// The page's state: it gathers input, steps the cups 60 times a second, and draws each frame.
+import browser
+import gpu
+import shading { Vec2, rgb, vec2 }
+import ./controls { Controls, Key }
+import ./draw/scene
+import ./lessons { Lesson }
+import ./pour/hand { ticks_per_second }
+import ./practice { Practice }
+import ./tally { Tally }
+
+const replay_glaze = rgb(0.045, 0.2, 0.22)
+const her_glaze = rgb(0.42, 0.05, 0.035)
+
+// A slow frame runs no more ticks than this, and neither does the first after a tab was hidden.
+const most_ticks_due = 4.25
+
+pub type Picture = replay_cup | her_cup
+
+pub var has_gpu: Bool? = none
+pub var her_tally = Tally {}
+pub var replay_tally = Tally {}
+
+var canvases = Map<Picture, HTMLCanvasElement>()
+var input = Controls()
+
+pub fn hang(picture: Picture, canvas: HTMLCanvasElement) { @canvases[picture] = canvas }
+
+// A browser may take its GPU away, as after a long sleep, and then have none for a while. The cups
+// keep nothing there, so they just wait for it.
+task find_gpu {
+  loop {
+    @has_gpu = await gpu.start()
+    if @has_gpu == true {
+      await gpu.lost()
+      @has_gpu = none
+    }
+
+    await sleep(2s)
+  }
+}
+
+task play {
+  var session = Practice(Lesson.heart.recording())
+  var last_frame = await Window.next_frame(), ticks_due = 0.25
+  loop {
+    now = await Window.next_frame()
+    seconds = (now - replace(edit last_frame, now)) / 1000.0
+    if @has_gpu != true { continue }
+
+    ticks_due = min(ticks_due + seconds * F64(ticks_per_second), most_ticks_due)
+    while ticks_due >= 1.0 {
+      _ = session.step(@input.next_hand())
+      ticks_due -= 1.0
+    }
+
+    show(session)
+  }
+}
+
+fn show(session: Practice) {
+  @her_tally = Tally.of(session.cup().ledger)
+  @replay_tally = Tally.of(session.replay.cup.ledger)
+  for picture, canvas in @canvases {
+    match picture {
+      :replay_cup => scene.draw(canvas, session.replay.cup, replay_glaze)
+      :her_cup => scene.draw(canvas, session.cup(), her_glaze)
+    }
+  }
+}
+
+// ## Input
+
+fn place_of(event: PointerEvent) -> Vec2 {
+  size = vec2(F32(max(event.width, 1.0)), F32(max(event.height, 1.0)))
+  camera = scene.camera_for(size)
+  camera.top_left + vec2(F32(event.x), F32(event.y)) / size * camera.size
+}
+
+pub fn point(event: PointerEvent) { @input.point(place_of(event)) }
+
+pub fn press(event: PointerEvent) {
+  if event.button == 0 { @input.press(place_of(event), event.touch or event.pen) }
+}
+
+pub fn release(event: PointerEvent) {
+  if event.touch or event.pen { @input.leave() } else { @input.release() }
+}
+
+pub fn leave() { @input.leave() }
+
+pub fn set_key(event: KeyEvent, is_down: Bool) {
+  key = Key.all.first_where(known => known.browser_name == event.key) else return
+  if is_down { event.prevent_default() }
+  @input.set_key(key, is_down)
+}
+
+// A key or a button that's let go in another window is never reported.
+task let_go {
+  loop {
+    await Window.wait_for(["blur"])
+    @input = Controls()
+  }
+}
