@@ -37,6 +37,17 @@ main > .alert { position: fixed; inset: 45% 0 auto; width: fit-content; margin: 
 .cup { grid-area: view; width: 100%; height: 100%; }
 .hers .cup { cursor: crosshair; touch-action: none; outline-offset: -3px; }
 
+.side-view {
+  grid-area: view;
+  place-self: end start;
+  width: 23cqmin;
+  height: 28.75cqmin;
+  margin: 0.5rem;
+  border-radius: 0.6rem;
+  box-shadow: 0 2px 14px #0008;
+  pointer-events: none;
+}
+
 .station > footer { grid-area: figures; }
 .bar { display: flex; height: 0.45rem; }
 .bar span { background: var(--tint); }

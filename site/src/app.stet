@@ -26,6 +26,7 @@ view ReplayStation() {
       aria-label="The replayed cup"
       on.mount={studio.hang(:replay_cup, element)}
     ></canvas>
+    <SideView picture={:replay_side} label="The replayed cup from the side"/>
     <Figures tally={studio.replay_tally}/>
   </section>
 }
@@ -46,8 +47,18 @@ view HerStation() {
       on.pointerleave={studio.leave()}
       on.contextmenu.prevent={}
     ></canvas>
+    <SideView picture={:her_side} label="Your cup from the side"/>
     <Figures tally={studio.her_tally}/>
   </section>
+}
+
+view SideView(picture: studio.Picture, label: Str) {
+  <canvas
+    class="side-view"
+    role="img"
+    aria-label={label}
+    on.mount={studio.hang(picture, element)}
+  ></canvas>
 }
 
 // Where the milk is, as a bar that's always the same length and as numbers.

@@ -1,7 +1,7 @@
 import test_tabs { css, open_tab, wait }
 import ./viewing {
-  color_in, her_cup, her_figures, move_to, pour_low, is_crema, is_foam, is_steel, look, open_page,
-  pass_time, replay_cup,
+  color_from_side, color_in, her_cup, her_figures, move_to, pour_low, is_crema, is_foam, is_steel,
+  look, open_page, pass_time, replay_cup,
 }
 
 with test_tabs
@@ -58,6 +58,23 @@ test "holding floats foam under the pointer, and letting go sends a long stream 
   expect after[2] == before[2] > 150 and after.sum() == 1800
   expect is_foam(color_in(tab, her_cup, -0.5, -0.12))
   expect color_in(tab, her_cup, -0.53, 0.33).g > bare.g + 25
+}
+
+test "from the side, high milk plunges deep while low milk lies on top" {
+  set_time_limit(5m)
+  tab = open_page()
+  pour_low(tab, 0.3, 0.0, 70ms)
+  tab.pointer_up()
+  pass_time(tab, 2s)
+  look(tab)
+  expect is_steel(color_from_side(tab, her_cup, -0.05, -1.5))
+  expect is_foam(color_from_side(tab, her_cup, 0.3, -0.6))
+  expect color_from_side(tab, her_cup, 0.3, 0.7).b > 150
+  expect is_crema(color_from_side(tab, her_cup, -0.15, 0.44))
+
+  // The replay has been pouring low all this time.
+  expect is_foam(color_from_side(tab, replay_cup, 0.12, 0.38))
+  expect is_crema(color_from_side(tab, replay_cup, 0.0, 0.7))
 }
 
 test "milk that misses the cup lies on the saucer, and counts as spilled" {

@@ -4,6 +4,7 @@ import gpu
 import shading { Vec2, rgb, vec2 }
 import ./controls { Controls, Key }
 import ./draw/scene
+import ./draw/side_view
 import ./lessons { Lesson }
 import ./pour/hand { ticks_per_second }
 import ./practice { Practice }
@@ -15,7 +16,7 @@ const her_glaze = rgb(0.42, 0.05, 0.035)
 // A slow frame runs no more ticks than this, and neither does the first after a tab was hidden.
 const most_ticks_due = 4.25
 
-pub type Picture = replay_cup | her_cup
+pub type Picture = replay_cup | replay_side | her_cup | her_side
 
 pub var has_gpu: Bool? = none
 pub var her_tally = Tally {}
@@ -64,7 +65,9 @@ fn show(session: Practice) {
   for picture, canvas in @canvases {
     match picture {
       :replay_cup => scene.draw(canvas, session.replay.cup, replay_glaze)
+      :replay_side => side_view.draw(canvas, session.replay.cup, replay_glaze)
       :her_cup => scene.draw(canvas, session.cup(), her_glaze)
+      :her_side => side_view.draw(canvas, session.cup(), her_glaze)
     }
   }
 }

@@ -37,6 +37,13 @@ pub fn color_in(tab: BrowserTab, canvas: Str, x: F64, y: F64) -> TestColor {
   tab.color_at(role(:img, canvas), left, top)
 }
 
+// Here y is measured down from the rim.
+pub fn color_from_side(tab: BrowserTab, cup: Str, x: F64, y: F64) -> TestColor {
+  canvas = role(:img, "{cup} from the side")
+  radius = tab.bounding_box(canvas).width / 2.8
+  tab.color_at(canvas, (x + 1.4) * radius, (y + 2.2) * radius)
+}
+
 pub fn move_to(tab: BrowserTab, x: F64, y: F64) {
   (left, top) = to_pixels(tab, her_cup, x, y)
   tab.point_at(role(:img, her_cup), left, top)
