@@ -26,13 +26,17 @@ main > .alert { position: fixed; inset: 45% 0 auto; width: fit-content; margin: 
 /* A station is one cup, with its figures under it. */
 .station {
   display: grid;
-  grid-template: "view" minmax(0, 1fr) "figures" auto / minmax(0, 1fr);
+  grid-template: "title" auto "view" minmax(0, 1fr) "figures" auto / minmax(0, 1fr);
   overflow: hidden;
   container-type: size;
   border-radius: 0.8rem;
   background: var(--panel);
   user-select: none;
 }
+
+.station > header { grid-area: title; display: flex; align-items: center; height: 2.7rem; padding: 0 0.3rem 0 0.9rem; }
+.station hgroup { display: flex; flex: 1; align-items: center; gap: 0.8rem; margin: 0; }
+.station h2 { margin: 0; font-size: 1.1rem; white-space: nowrap; color: var(--caramel); }
 
 .cup { grid-area: view; width: 100%; height: 100%; }
 .hers .cup { cursor: crosshair; touch-action: none; outline-offset: -3px; }
@@ -61,3 +65,15 @@ main > .alert { position: fixed; inset: 45% 0 auto; width: fit-content; margin: 
 .station dt { font: inherit; color: #c4b2a0; }
 .station dt::before { content: ""; display: inline-block; width: 0.6em; height: 0.6em; margin-right: 0.4em; border-radius: 50%; background: var(--tint); }
 .station dd { margin: 0; font-variant-numeric: tabular-nums; }
+
+.shelf { grid-column: 1 / -1; display: flex; align-items: center; gap: 0.3rem; overflow-x: auto; scrollbar-width: thin; }
+.shelf h2 { margin: 0 0.2rem; font: 600 0.65rem var(--font-sans); letter-spacing: 0.12em; text-transform: uppercase; color: #c4b2a0; writing-mode: vertical-rl; rotate: 180deg; }
+.shelf button + h2 { margin-left: 1.2rem; }
+.shelf p { flex: 0 0 16rem; margin: 0 0.5rem; font-size: 0.82rem; color: #c4b2a0; }
+.shelf button { --glaze: #43888c; display: grid; flex: none; justify-items: center; gap: 0.3rem; width: auto; padding: 0.55rem 0.7rem 0.15rem; border-radius: 0.7rem; font-size: 0.75rem; outline-offset: -2px; }
+.shelf button.own { --glaze: #b23d33; }
+.shelf button:hover { background: var(--panel); }
+.shelf button[aria-pressed="true"] { background: #4a3323; }
+
+.small-cup { width: 3.6rem; height: 3.6rem; border: 2px solid var(--cream); border-radius: 50%; background: radial-gradient(#a86a35 45%, #77421f 72%); box-shadow: 0 0 0 3px var(--glaze); }
+.small-cup canvas { display: block; width: 100%; height: 100%; }

@@ -1,5 +1,9 @@
 // The page: a replay on the left, and her own cup on the right.
 import browser
+import icons { Icon }
+import widgets/toasts
+import ./shelf
+import ./shelf_view { Shelf }
 import ./studio
 import ./tally { Tally }
 
@@ -12,6 +16,8 @@ view Page() {
     <header><h1>"Pour a Milk Heart"</h1></header>
     <ReplayStation/>
     <HerStation/>
+    <Shelf/>
+    <toasts.ToastList/>
     if studio.has_gpu == false {
       <p class="alert" role="alert">"This page needs a browser that has WebGPU."</p>
     }
@@ -26,9 +32,35 @@ view ReplayStation() {
       aria-label="The replayed cup"
       on.mount={studio.hang(:replay_cup, element)}
     ></canvas>
+    <header>
+      <hgroup><h2>{studio.exhibit?.title else "Replay"}</h2></hgroup>
+      if studio.chosen is :hers(id) {
+        <button
+          class="ghost icon"
+          aria-label="Throw away"
+          title="Throw away"
+          on.click={throw_away(id)}
+        >
+          <Icon name={icons.trash}/>
+        </button>
+      }
+      <button
+        class="ghost icon"
+        aria-label="Play again"
+        title="Play again"
+        on.click={studio.choose(studio.chosen)}
+      >
+        <Icon name={icons.rotate_ccw}/>
+      </button>
+    </header>
     <SideView picture={:replay_side} label="The replayed cup from the side"/>
     <Figures tally={studio.replay_tally}/>
   </section>
+}
+
+fn throw_away(id: Str) {
+  shelf.throw_away(id)
+  studio.choose(:lesson(:heart))
 }
 
 view HerStation() {
@@ -47,6 +79,7 @@ view HerStation() {
       on.pointerleave={studio.leave()}
       on.contextmenu.prevent={}
     ></canvas>
+    <header><hgroup><h2>"Your cup"</h2></hgroup></header>
     <SideView picture={:her_side} label="Your cup from the side"/>
     <Figures tally={studio.her_tally}/>
   </section>

@@ -1,4 +1,4 @@
-import test_tabs { css, open_tab, wait }
+import test_tabs { BrowserTab, css, open_tab, wait }
 import ./viewing {
   color_from_side, color_in, her_cup, her_figures, move_to, pour_low, is_crema, is_foam, is_steel,
   look, open_page, pass_time, replay_cup,
@@ -122,4 +122,51 @@ test "a browser without WebGPU is told so" {
   tab = open_tab("/")
   wait(100ms)
   expect tab.is_visible("This page needs a browser that has WebGPU.")
+}
+
+fn pour_and_serve(tab: BrowserTab, x: F64) {
+  pour_low(tab, x, 0.0, 1s)
+  tab.key_down("shift")
+  tab.pointer_up()
+  pass_time(tab, 2200ms)
+  tab.key_up("shift")
+}
+
+test "her pour goes on the shelf, outlasts a reload, and replays as the same cup" {
+  set_time_limit(5m)
+  tab = open_page()
+  pour_and_serve(tab, -0.4)
+  look(tab)
+  row = List.filled_by(12, k => -0.8 + F64(k) * 0.07)
+  colors = row.map(x => color_in(tab, her_cup, x, 0.12))
+  figures = tab.texts(css(".hers dd"))
+  expect colors.any(is_foam) and colors.any(is_crema)
+
+  tab.reload()
+  pass_time(tab, 200ms)
+  expect tab.color_at(css(".own canvas"), 15.0, 29.0).a > 150
+  expect tab.color_at(css(".own canvas"), 29.0, 15.0).a == 0
+
+  tab.click("Pour 1")
+  pour_and_serve(tab, 0.4)
+  look(tab)
+  expect tab.texts(css(".replay h2")) == ["Pour 1"]
+  expect tab.texts(css(".shelf button"))
+    == ["Heart", "Tulip", "Rosetta", "Swan", "Pour 2", "Pour 1"]
+  expect tab.texts(css(".replay dd")) == figures
+  expect row.map(x => color_in(tab, replay_cup, x, 0.12)) == colors
+  expect is_crema(color_in(tab, her_cup, -0.4, 0.12))
+}
+
+test "a pour can be thrown away, and brought back" {
+  set_time_limit(5m)
+  tab = open_page()
+  pour_and_serve(tab, 0.0)
+  tab.click("Pour 1")
+  tab.click("Throw away")
+  expect tab.count(css(".own")) == 0 and tab.texts(css(".replay h2")) == ["Heart"]
+
+  tab.click("Undo")
+  expect tab.texts(css(".own")) == ["Pour 1"]
+  expect tab.count(css(".shelf canvas")) == 5
 }

@@ -6,8 +6,11 @@ import ./controls { Controls, Key }
 import ./draw/scene
 import ./draw/side_view
 import ./lessons { Lesson }
+import ./portrait { Portrait }
 import ./pour/hand { ticks_per_second }
+import ./pour/replay { Recording }
 import ./practice { Practice }
+import ./shelf { Choice }
 import ./tally { Tally }
 
 const replay_glaze = rgb(0.045, 0.2, 0.22)
@@ -22,10 +25,19 @@ pub var has_gpu: Bool? = none
 pub var her_tally = Tally {}
 pub var replay_tally = Tally {}
 
+// The pour that's being replayed, and its recording until the next frame starts playing it.
+pub var chosen = Choice.lesson(:heart)
+var cued: Recording? = none
+
+pub live exhibit =
+  (shelf.lesson_exhibits + shelf.her_exhibits).first_where(shown => shown.choice == @chosen)
+
 var canvases = Map<Picture, HTMLCanvasElement>()
 var input = Controls()
 
 pub fn hang(picture: Picture, canvas: HTMLCanvasElement) { @canvases[picture] = canvas }
+
+pub fn choose(choice: Choice) { (@chosen, @cued) = (choice, shelf.recording_of(choice)) }
 
 // A browser may take its GPU away, as after a long sleep, and then have none for a while. The cups
 // keep nothing there, so they just wait for it.
@@ -49,9 +61,13 @@ task play {
     seconds = (now - replace(edit last_frame, now)) / 1000.0
     if @has_gpu != true { continue }
 
+    if @cued.take() is some(recording) { session.play(recording) }
     ticks_due = min(ticks_due + seconds * F64(ticks_per_second), most_ticks_due)
     while ticks_due >= 1.0 {
-      _ = session.step(@input.next_hand())
+      if session.step(@input.next_hand()) is some(recording) {
+        shelf.add(recording, Portrait(session.cup().surface))
+      }
+
       ticks_due -= 1.0
     }
 

@@ -1,12 +1,14 @@
 // What the barista's hand is doing at one tick. It's the only input that a pour has.
 //
 // Places are measured in cup radii from the middle of the cup, with y running down the screen.
+import json { Json }
 import shading { Vec2, round, vec2 }
 
 pub const ticks_per_second = 60
 
 // An upright pitcher pours nothing.
 pub type Grip = upright | high | low
+pub Grip is Json
 
 const thousandths = 1000
 const reach = 4 * thousandths
@@ -14,6 +16,7 @@ pub type Offset = Int where -reach <= it <= reach
 
 // x and y are in whole thousandths, so that a saved pour reads back exactly.
 pub data Hand { x: Offset, y: Offset, grip: Grip }
+pub Hand is Json
 
 // Where the pitcher waits when nobody is holding it over the cup.
 pub const resting = Hand { x: 1230, y: 60, grip: :upright }

@@ -1,9 +1,11 @@
 // A pour is recorded as the hand's movements, and replayed by making them again over a fresh cup.
+import json { Json }
 import ./cup { Cup }
 import ./hand { Hand }
 
 // `hands` has one for each tick.
 pub data Recording { start: Hand, hands: List<Hand> }
+pub Recording is Json
 
 // The cup that these movements make. An Attempt and a Replay are both proved to hold this one.
 spec fn cup_after(start: Hand, hands: [Hand]) -> Cup {

@@ -1,0 +1,65 @@
+// The pours that can be replayed: the lessons, and every cup that she has made. Hers are kept in
+// the browser.
+import json { Json }
+import storage
+import uuid
+import worker
+import widgets/toasts
+import ./lessons { Lesson }
+import ./portrait { Portrait }
+import ./pour/replay { Recording }
+
+pub type Choice = lesson(Lesson) | hers(id: Text)
+
+data Saved { number: Size, recording: Recording, portrait: Portrait }
+Saved is Json
+
+// A lesson has no portrait until it has been poured in the background.
+pub data Exhibit { key choice: Choice, title: Text, portrait: Portrait? }
+
+live saved = storage.records<Saved>("pours")
+var lesson_portraits = Map<Lesson, Portrait>()
+
+pub live lesson_exhibits = Lesson.all.map(lesson => {
+  Exhibit { choice: :lesson(lesson), title: lesson.title, portrait: @lesson_portraits.get(lesson) }
+})
+
+// The newest comes first.
+pub live her_exhibits = @saved.all
+  .map((id, pour) => (id, pour.number, pour.portrait))
+  .sorted_by(((_, number, _)) => -number)
+  .map(((id, number, picture)) => Exhibit {
+    choice: :hers(id),
+    title: "Pour {number}",
+    portrait: picture,
+  })
+
+task pour_lessons {
+  for lesson in Lesson.all {
+    picture = await worker.run(() => Portrait(lesson.recording().outcome().surface)) else continue
+    @lesson_portraits[lesson] = picture
+  }
+}
+
+// It's none if the pour has been thrown away, as it may have been in another tab.
+pub fn recording_of(choice: Choice) -> Recording? {
+  match choice {
+    :lesson(lesson) => lesson.recording()
+    :hers(id) => @saved.all.get(id)?.recording
+  }
+}
+
+pub fn add(recording: Recording, picture: Portrait) {
+  number = (@saved.all.map((_, pour) => pour.number).max() else 0) + 1
+  @saved.set("{uuid.v4(Random.bytes(16))}", Saved { number, recording, portrait: picture })
+}
+
+pub action throw_away(id: Text) {
+  overlap if running
+
+  pour = copy (@saved.all.get(id) else return)
+  @saved.remove(id)
+  if await toasts.show_with_button("Pour {pour.number} is thrown away.", "Undo") {
+    @saved.set(id, pour)
+  }
+}

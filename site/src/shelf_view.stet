@@ -1,0 +1,47 @@
+// The shelf along the bottom of the page, with a small cup for each pour.
+import browser
+import ./portrait { Portrait }
+import ./shelf { Exhibit }
+import ./studio
+
+pub view Shelf() {
+  <nav class="shelf" aria-label="Pours to replay">
+    <h2>"Lessons"</h2>
+    for exhibit in shelf.lesson_exhibits { <SmallCup exhibit={exhibit}/> }
+    <h2>"Yours"</h2>
+    for exhibit in shelf.her_exhibits { <SmallCup exhibit={exhibit}/> }
+    if shelf.her_exhibits.is_empty() {
+      <p>"Every cup that you pour is kept here. Pick one to replay it beside your next."</p>
+    }
+  </nav>
+}
+
+view SmallCup(exhibit: Exhibit) {
+  <button
+    class="plain"
+    class.own={exhibit.choice is :hers(_)}
+    aria-pressed={studio.chosen == exhibit.choice}
+    on.click={studio.choose(exhibit.choice)}
+  >
+    <span class="small-cup" aria-hidden="true">
+      if exhibit.portrait is some(picture) {
+        <canvas
+          width={portrait.side}
+          height={portrait.side}
+          on.mount={paint(element, picture)}
+        ></canvas>
+      }
+    </span>
+    {exhibit.title}
+  </button>
+}
+
+fn paint(canvas: HTMLCanvasElement, picture: Portrait) {
+  pen = canvas.get_context("2d") else return
+  pen.fill_style = "#f8f1e4"
+  for index, whiteness in picture.pixels {
+    if whiteness == 0 { continue }
+    pen.global_alpha = F64(whiteness) / F64(portrait.whitest)
+    pen.fill_rect(F64(index % portrait.side), F64(index / portrait.side), 1, 1)
+  }
+}
