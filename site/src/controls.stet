@@ -2,9 +2,6 @@
 import shading { Vec2, clamp, vec2 }
 import ./pour/hand { Grip, Hand }
 
-// A pitcher that isn't held down is tipped back as it nears the rim, so leaving ends the pour.
-const pouring_radius: F32 = 0.9
-
 // A finger can't hover, so it has this long to show whether it's pressing or stroking.
 const deciding_ticks = 10
 const stroke_length: F32 = 0.07
@@ -75,5 +72,5 @@ fn Controls.held(self, key: Key) -> F32 {
 fn Controls.grip(self, place: Vec2) -> Grip {
   if @keys.has(:hold_back) or @contact is :undecided(_, _) { return :upright }
   if @contact == :pressing or @keys.has(:lower) { return :low }
-  if place.length() < pouring_radius { :high } else { :upright }
+  if place.length() < hand.pouring_radius { :high } else { :upright }
 }

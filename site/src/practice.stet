@@ -28,7 +28,7 @@ pub fn Practice.play(edit self, recording: Recording) { @replay = Replay(recordi
 
 // Moves both cups on by a tick. If that ends her attempt, this returns its recording.
 pub fn Practice.step(edit self, held: Hand?) -> Recording? {
-  now = held else @idle_hand()
+  now = @steer(held)
   if not @is_pouring() and now.grip == :low and now.place().length() < 1 { @begin(now) }
 
   @replay.step()
@@ -56,7 +56,10 @@ fn Practice.serve(edit self) -> Recording? {
   recording
 }
 
-// A pitcher that's let go in the middle of a pour stays where it is, and doesn't trail milk.
-fn Practice.idle_hand(self) -> Hand {
-  if @is_pouring() { Hand.at(@cup().pitcher.aim, :upright) } else { hand.resting }
+// Once she has left the cup, the pitcher is put down where it doesn't hide her work. Its stream has
+// to stop first, or it would trail milk.
+fn Practice.steer(self, held: Hand?) -> Hand {
+  now = held else Hand.at(@cup().pitcher.aim, :upright)
+  has_left = held is none or (now.grip == :upright and now.place().length() >= hand.pouring_radius)
+  if has_left and @dry_ticks > 15 { hand.resting } else { now }
 }

@@ -53,3 +53,13 @@ test "a cup isn't thrown away while she holds the empty pitcher over it" {
   expect practice.cup().ledger.in_pitcher == 0
   expect hold(edit practice, Hand { ..pressed, grip: :high }, 120).size == 1
 }
+
+test "the pitcher is put aside when she leaves the cup, and comes back without a drip" {
+  var practice = Practice(Lesson.heart.recording())
+  _ = hold(edit practice, pressed, 40)
+  _ = hold(edit practice, Hand { x: 0, y: 950, grip: :upright }, 50)
+  expect (practice.cup().pitcher.aim - hand.resting.place()).length() < 0.01
+
+  _ = hold(edit practice, pressed, 40)
+  expect practice.is_pouring() and practice.cup().ledger.spilled == 0
+}

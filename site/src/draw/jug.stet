@@ -62,7 +62,7 @@ fn draw_shadows(edit pass: RenderPass, pose: Pose, drops: gpu.Buffer<Drop>) {
     drops,
     :alpha,
     drop => streak(drop, pose.tip, 0.04),
-    (pixel, _) => shade.with_alpha(dab(pixel) * mix(0.03, 0.08, pose.lift)),
+    (pixel, _) => shade.with_alpha(dab(pixel) * mix(0.018, 0.055, pose.lift)),
   )
 }
 

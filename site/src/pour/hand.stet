@@ -18,6 +18,9 @@ pub type Offset = Int where -reach <= it <= reach
 pub data Hand { x: Offset, y: Offset, grip: Grip }
 pub Hand is Json
 
+// A pitcher that isn't held down is tipped back as it nears the rim, so leaving ends the pour.
+pub const pouring_radius: F32 = 0.9
+
 // Where the pitcher waits when nobody is holding it over the cup.
 pub const resting = Hand { x: 1230, y: 60, grip: :upright }
 

@@ -42,7 +42,8 @@ pub fn Pitcher.follow(edit self, hand: Hand) {
     min(@height + lifting_rate, highest)
   }
 
-  // A stream is slower to start than to stop.
+  // A stream is slower to start than to stop, and waits for the pitcher to reach the hand.
+  if @flow == 0 and @velocity.length() > 0.1 { return }
   @flow = steady_flow(hand.grip, @height).clamp(@flow - 9, @flow + 3)
 }
 

@@ -26,8 +26,12 @@ pub inline fn Speck.ride(edit self, motion: Motion) {
   shear = vec2(motion.by_x.x - motion.by_y.y, motion.by_x.y + motion.by_y.x)
   spin = motion.by_x.y - motion.by_y.x
   sheared = @stretch() + shear * sqrt(1 + @stretch().length_squared())
-  turned = limited(sheared.rotate(vec2(1 - spin * spin / 2, spin)), most_stretch)
-  (@stretch_x, @stretch_y) = (turned.x, turned.y)
+  turned = sheared.rotate(vec2(1 - spin * spin / 2, spin))
+
+  // A speck that's being drawn down rounds off, or it would poke out beyond the stream.
+  squeeze = min(motion.by_x.x + motion.by_y.y, 0)
+  rounded = limited(turned * max(1 + squeeze * 0.8, 0), most_stretch)
+  (@stretch_x, @stretch_y) = (rounded.x, rounded.y)
 }
 
 // How many times longer it is than when it was round. It's that many times narrower too.

@@ -16,3 +16,12 @@ test "a speck stops at the wall" {
   speck.ride(Motion { velocity: vec2(0.5, 0), by_x: Vec2.zero(), by_y: Vec2.zero() })
   expect 0.98 < speck.at().x < 0.99
 }
+
+test "a long speck rounds off where the surface is drawn down" {
+  var speck = Speck { x: 0, y: 0, stretch_x: 6 }
+  for _ in 0..30 {
+    speck.ride(Motion { velocity: Vec2.zero(), by_x: vec2(-0.1, 0), by_y: vec2(0, -0.1) })
+  }
+
+  expect speck.elongation() < 1.1
+}
