@@ -21,6 +21,13 @@ main {
 
 main > header { grid-column: 1 / -1; display: flex; align-items: center; gap: 1rem; padding-inline: 0.4rem; }
 h1 { margin: 0 auto 0 0; font-size: 1.45rem; white-space: nowrap; }
+main > header label { flex: none; margin: 0; font-size: 0.85rem; }
+.how { display: flex; flex-wrap: wrap; gap: 0 1.4em; margin: 0 auto 0 0; padding: 0; list-style: none; font-size: 0.85rem; color: #c4b2a0; }
+.how li { margin: 0; }
+.how b { color: var(--cream); }
+@media (pointer: coarse) { .for-mouse { display: none; } }
+@media not (pointer: coarse) { .for-touch { display: none; } }
+
 main > .alert { position: fixed; inset: 45% 0 auto; width: fit-content; margin: auto; background: var(--panel); }
 
 /* A station is one cup, with its figures under it. */
@@ -37,6 +44,7 @@ main > .alert { position: fixed; inset: 45% 0 auto; width: fit-content; margin: 
 .station > header { grid-area: title; display: flex; align-items: center; height: 2.7rem; padding: 0 0.3rem 0 0.9rem; }
 .station hgroup { display: flex; flex: 1; align-items: center; gap: 0.8rem; margin: 0; }
 .station h2 { margin: 0; font-size: 1.1rem; white-space: nowrap; color: var(--caramel); }
+.station hgroup p { margin: 0; font-size: 0.92rem; line-height: 1.2; color: var(--cream); }
 
 .cup { grid-area: view; width: 100%; height: 100%; }
 .hers .cup { cursor: crosshair; touch-action: none; outline-offset: -3px; }

@@ -13,7 +13,7 @@ view Page() {
     on.keydown={if event.key == "Shift" { studio.set_key(event, true) }}
     on.keyup={studio.set_key(event, false)}
   >
-    <header><h1>"Pour a Milk Heart"</h1></header>
+    <Masthead/>
     <ReplayStation/>
     <HerStation/>
     <Shelf/>
@@ -22,6 +22,41 @@ view Page() {
       <p class="alert" role="alert">"This page needs a browser that has WebGPU."</p>
     }
   </main>
+}
+
+view Masthead() {
+  <header>
+    <h1>"Pour a Milk Heart"</h1>
+    <ul class="how for-mouse">
+      <li><b>"Hold"</b>" to pour low"</li>
+      <li><b>"Let go"</b>" to pour high"</li>
+      <li><b>"Shift"</b>" stops the milk"</li>
+      <li>"Or use "<b>"arrows"</b>" and "<b>"Space"</b></li>
+    </ul>
+    <ul class="how for-touch">
+      <li><b>"Hold"</b>" to pour low"</li>
+      <li><b>"Swipe"</b>" to pour high"</li>
+      <li><b>"Lift"</b>" to stop"</li>
+    </ul>
+    <label>
+      <input
+        type="checkbox"
+        role="switch"
+        checked={studio.shows_guide}
+        on.change={studio.set_guide(checked)}
+      />
+      "Guide"
+    </label>
+    <label>
+      <input
+        type="checkbox"
+        role="switch"
+        checked={studio.is_slow}
+        on.change={studio.set_slow(checked)}
+      />
+      "Slow"
+    </label>
+  </header>
 }
 
 view ReplayStation() {
@@ -33,7 +68,7 @@ view ReplayStation() {
       on.mount={studio.hang(:replay_cup, element)}
     ></canvas>
     <header>
-      <hgroup><h2>{studio.exhibit?.title else "Replay"}</h2></hgroup>
+      <hgroup><h2>{studio.exhibit?.title else "Replay"}</h2><p>{studio.advice}</p></hgroup>
       if studio.chosen is :hers(id) {
         <button
           class="ghost icon"
@@ -79,7 +114,19 @@ view HerStation() {
       on.pointerleave={studio.leave()}
       on.contextmenu.prevent={}
     ></canvas>
-    <header><hgroup><h2>"Your cup"</h2></hgroup></header>
+    <header>
+      <hgroup>
+        <h2>"Your cup"</h2>
+        <p role="status">
+          if studio.likeness is some(percent) and studio.exhibit is some(model) {
+            <strong>"{percent}% like {model.title}."</strong>
+            " Press for a fresh cup."
+          } else {
+            {studio.hint.text}
+          }
+        </p>
+      </hgroup>
+    </header>
     <SideView picture={:her_side} label="Your cup from the side"/>
     <Figures tally={studio.her_tally}/>
   </section>

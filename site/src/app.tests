@@ -156,6 +156,10 @@ test "her pour goes on the shelf, outlasts a reload, and replays as the same cup
   expect tab.texts(css(".replay dd")) == figures
   expect row.map(x => color_in(tab, replay_cup, x, 0.12)) == colors
   expect is_crema(color_in(tab, her_cup, -0.4, 0.12))
+  expect tab.texts(css(".hers strong")) == ["0% like Pour 1."]
+
+  tab.click("Pour 2")
+  expect tab.texts(css(".hers strong")) == ["100% like Pour 2."]
 }
 
 test "a pour can be thrown away, and brought back" {
@@ -169,4 +173,42 @@ test "a pour can be thrown away, and brought back" {
   tab.click("Undo")
   expect tab.texts(css(".own")) == ["Pour 1"]
   expect tab.count(css(".shelf canvas")) == 5
+}
+
+test "a ring on her cup marks where the replay is pouring, unless she turns it off" {
+  set_time_limit(5m)
+  tab = open_page()
+  expect tab.texts(css(".hers hgroup p")) == ["Press and hold over the cup to start pouring."]
+
+  pour_low(tab, 0.6, 0.4, 600ms)
+  look(tab)
+  ring = color_in(tab, her_cup, -0.06, -0.18)
+  expect ring.b > ring.r + 40
+  expect tab.texts(css("hgroup p"))
+    == ["Hold the spout low, and the foam floats.", "Low, so it floats. Let go to lift the spout."]
+
+  tab.press_in("Guide", "space")
+  look(tab)
+  expect is_crema(color_in(tab, her_cup, -0.06, -0.18))
+}
+
+test "in slow motion, a low stream pours 7.2 ml a second and not 14.4" {
+  set_time_limit(5m)
+  tab = open_page()
+  tab.click("Slow")
+  pour_low(tab, 0.0, 0.0, 1s)
+  before = her_figures(tab)[0]
+  pass_time(tab, 1s)
+  expect 65 <= before - her_figures(tab)[0] <= 80
+}
+
+test "left alone, the page goes on to the next lesson, but it stays with one that she picked" {
+  set_time_limit(5m)
+  tab = open_page()
+  pass_time(tab, 12s)
+  expect tab.texts(css(".replay h2")) == ["Tulip"]
+
+  tab.click("Heart")
+  pass_time(tab, 12s)
+  expect tab.texts(css(".replay hgroup > *")) == ["Heart", "It plays again as soon as you pour."]
 }

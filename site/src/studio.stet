@@ -2,6 +2,7 @@
 import browser
 import gpu
 import shading { Vec2, rgb, vec2 }
+import ./coach { Hint }
 import ./controls { Controls, Key }
 import ./draw/scene
 import ./draw/side_view
@@ -24,6 +25,10 @@ pub type Picture = replay_cup | replay_side | her_cup | her_side
 pub var has_gpu: Bool? = none
 pub var her_tally = Tally {}
 pub var replay_tally = Tally {}
+pub var hint = Hint.begin
+pub var advice = ""
+pub var shows_guide = true
+pub var is_slow = false
 
 // The pour that's being replayed, and its recording until the next frame starts playing it.
 pub var chosen = Choice.lesson(:heart)
@@ -32,12 +37,41 @@ var cued: Recording? = none
 pub live exhibit =
   (shelf.lesson_exhibits + shelf.her_exhibits).first_where(shown => shown.choice == @chosen)
 
+var last_served: Portrait? = none
+
+// How closely the cup that she has just poured matches the one that's being replayed.
+pub live likeness: Int? = match (@hint, @last_served, @exhibit?.portrait) {
+  (:begin, some(hers), some(model)) => hers.likeness(model)
+  else => none
+}
+
+// Until she pours or picks something, the lessons play one after another.
+var is_touring = true
+var is_replay_over = false
+
 var canvases = Map<Picture, HTMLCanvasElement>()
 var input = Controls()
 
 pub fn hang(picture: Picture, canvas: HTMLCanvasElement) { @canvases[picture] = canvas }
 
-pub fn choose(choice: Choice) { (@chosen, @cued) = (choice, shelf.recording_of(choice)) }
+pub fn set_guide(is_on: Bool) { @shows_guide = is_on }
+
+pub fn set_slow(is_on: Bool) { @is_slow = is_on }
+
+pub fn choose(choice: Choice) {
+  @is_touring = false
+  cue(choice)
+}
+
+fn cue(choice: Choice) { (@chosen, @cued) = (choice, shelf.recording_of(choice)) }
+
+task tour {
+  run while @is_touring and @is_replay_over
+
+  await sleep(3s)
+  :lesson(shown) = @chosen else return
+  cue(:lesson(Lesson.all[(Int(shown) + 1) % Lesson.all.size]))
+}
 
 // A browser may take its GPU away, as after a long sleep, and then have none for a while. The cups
 // keep nothing there, so they just wait for it.
@@ -62,27 +96,51 @@ task play {
     if @has_gpu != true { continue }
 
     if @cued.take() is some(recording) { session.play(recording) }
-    ticks_due = min(ticks_due + seconds * F64(ticks_per_second), most_ticks_due)
+    pace = if @is_slow { 0.5 } else { 1.0 }
+    ticks_due = min(ticks_due + seconds * pace * F64(ticks_per_second), most_ticks_due)
     while ticks_due >= 1.0 {
       if session.step(@input.next_hand()) is some(recording) {
-        shelf.add(recording, Portrait(session.cup().surface))
+        serve(recording, Portrait(session.cup().surface))
       }
 
       ticks_due -= 1.0
     }
 
-    show(session)
+    report(session)
+    draw(session)
   }
 }
 
-fn show(session: Practice) {
+fn serve(recording: Recording, picture: Portrait) {
+  shelf.add(recording, picture)
+  @last_served = picture
+}
+
+fn report(session: Practice) {
   @her_tally = Tally.of(session.cup().ledger)
   @replay_tally = Tally.of(session.replay.cup.ledger)
+  @hint = coach.hint(session)
+  @is_replay_over = session.replay.is_over()
+  if session.is_pouring() { @is_touring = false }
+  @advice = match @chosen {
+    _ if @is_replay_over => "It plays again as soon as you pour."
+    :lesson(lesson) => lesson.advice_at(session.replay.tick)
+    :hers(_) => "Your own pour, speck for speck."
+  }
+}
+
+fn draw(session: Practice) {
+  leader = if @shows_guide and session.is_pouring() {
+    some(session.replay.cup.pitcher)
+  } else {
+    none
+  }
+
   for picture, canvas in @canvases {
     match picture {
       :replay_cup => scene.draw(canvas, session.replay.cup, replay_glaze)
       :replay_side => side_view.draw(canvas, session.replay.cup, replay_glaze)
-      :her_cup => scene.draw(canvas, session.cup(), her_glaze)
+      :her_cup => scene.draw(canvas, session.cup(), her_glaze, leader)
       :her_side => side_view.draw(canvas, session.cup(), her_glaze)
     }
   }

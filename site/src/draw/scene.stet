@@ -3,7 +3,9 @@ import browser
 import graphics { Frame, RenderPass, Sampler, Texture }
 import shading { Camera2d, Rgb, Vec2, black, transparent, vec2 }
 import ../pour/cup { Cup }
+import ../pour/pitcher { Pitcher }
 import ./crockery
+import ./guide
 import ./jug
 import ./latte
 import ./light { cover }
@@ -20,7 +22,8 @@ pub fn camera_for(canvas_size: Vec2) -> Camera2d {
   Camera2d { top_left: focus - size / 2, size }
 }
 
-pub fn draw(canvas: HTMLCanvasElement, cup: Cup, glaze: Rgb) {
+// `leader` is another cup's pitcher, whose place is marked on this one.
+pub fn draw(canvas: HTMLCanvasElement, cup: Cup, glaze: Rgb, leader: Pitcher? = none) {
   graphics.resize_to_display(canvas, most_pixels: 2_000_000)
   var frame = Frame.new(canvas)
   camera = camera_for(vec2(F32(frame.width), F32(frame.height)))
@@ -43,6 +46,7 @@ pub fn draw(canvas: HTMLCanvasElement, cup: Cup, glaze: Rgb) {
     pass.camera = camera
     draw_table(edit pass, cup, map, glaze, blur)
     jug.draw(edit pass, cup, blur)
+    if leader is some(other) { guide.draw(edit pass, other, blur) }
   })
 }
 

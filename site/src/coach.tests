@@ -1,0 +1,18 @@
+import ./lessons { Lesson }
+import ./pour/hand { Hand }
+
+fn hint_after(edit session: Practice, held: Hand, ticks: Int) -> Hint {
+  for _ in 0..ticks { _ = session.step(held) }
+  hint(session)
+}
+
+test "the hint follows what her milk is doing" {
+  set_time_limit(120s)
+  var session = Practice(Lesson.heart.recording())
+  expect hint_after(edit session, Hand { x: 0, y: 0, grip: :high }, 30) == :begin
+  expect hint_after(edit session, Hand { x: 0, y: 0, grip: :low }, 30) == :floating
+  expect hint_after(edit session, Hand { x: 0, y: 0, grip: :high }, 30) == :diving
+  expect hint_after(edit session, Hand { x: 0, y: 0, grip: :upright }, 30) == :paused
+  expect hint_after(edit session, Hand { x: 1200, y: 0, grip: :low }, 30) == :missing
+  expect hint_after(edit session, Hand { x: 0, y: 0, grip: :low }, 640) == :full
+}
