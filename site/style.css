@@ -85,3 +85,26 @@ main > .alert { position: fixed; inset: 45% 0 auto; width: fit-content; margin: 
 
 .small-cup { width: 3.6rem; height: 3.6rem; border: 2px solid var(--cream); border-radius: 50%; background: radial-gradient(#a86a35 45%, #77421f 72%); box-shadow: 0 0 0 3px var(--glaze); }
 .small-cup canvas { display: block; width: 100%; height: 100%; }
+
+@container (width < 33rem) {
+  .station dl { padding-block: 0.2rem; font-size: 0.72rem; line-height: 1.25; }
+  .station dl div { flex-direction: column; }
+  .station hgroup p { font-size: 0.8rem; }
+}
+
+@media (width < 44rem) or (height < 30rem) {
+  main { gap: 0.4rem; padding: 0.4rem; }
+  h1 { font-size: 1.1rem; }
+  .small-cup { width: 2.5rem; height: 2.5rem; }
+  .shelf button { padding: 0.35rem 0.4rem 0; }
+  .shelf button + h2 { margin-left: 0.3rem; }
+  .shelf p { flex: 1 0 5.5rem; font-size: 0.65rem; line-height: 1.2; margin: 0; }
+  .station > header { height: 2.3rem; }
+}
+
+/* In a tall window the replay goes above her cup, and is smaller. */
+@media (aspect-ratio < 1) {
+  main { grid-template: auto minmax(0, 2fr) minmax(0, 3fr) auto / minmax(0, 1fr); }
+  main > header { flex-wrap: wrap; gap: 0 0.7rem; }
+  .how { order: 1; width: 100%; }
+}

@@ -1,7 +1,7 @@
-import test_tabs { BrowserTab, css, open_tab, wait }
+import test_tabs { BrowserTab, css, open_blank_tab, open_tab, role, wait }
 import ./viewing {
   color_from_side, color_in, her_cup, her_figures, move_to, pour_low, is_crema, is_foam, is_steel,
-  look, open_page, pass_time, replay_cup,
+  look, open_page, pass_time, replay_cup, to_pixels,
 }
 
 with test_tabs
@@ -211,4 +211,30 @@ test "left alone, the page goes on to the next lesson, but it stays with one tha
   tab.click("Heart")
   pass_time(tab, 12s)
   expect tab.texts(css(".replay hgroup > *")) == ["Heart", "It plays again as soon as you pour."]
+}
+
+test "on a phone, a resting finger pours low and a swipe pours high" {
+  set_time_limit(5m)
+  tab = open_blank_tab()
+  tab.add_gpu()
+  tab.add_touch_screen()
+  tab.resize(390, 800)
+  tab.visit("/")
+  tab.set_gpu_drawing(false)
+  expect tab.texts(css(".how li")) == ["Hold to pour low", "Swipe to pour high", "Lift to stop"]
+  expect not tab.overflows_horizontally(css("html"))
+
+  (canvas, (x, y)) = (role(:img, her_cup), to_pixels(tab, her_cup, 0.0, -0.2))
+  tab.finger_down(canvas, x, y)
+  wait(1s)
+  tab.finger_up()
+  wait(500ms)
+  pressed = her_figures(tab)
+  expect pressed[2] > 50
+
+  tab.finger_down(canvas, x, y)
+  tab.finger_move(canvas, x, y + 60.0)
+  wait(1s)
+  swiped = her_figures(tab)
+  expect swiped[1] > pressed[1] + 40 and swiped[2] == pressed[2] and swiped[3] == 0
 }

@@ -37,13 +37,13 @@ const heart_moves: List<Move> = [
 ]
 
 const tulip_moves: List<Move> = [
-  move(:low, 140, 0, 0.12, "Pour a round, low down."),
-  move(:upright, 22, 0, -0.44, "Stop the milk, and step back."),
-  move(:low, 100, 0, -0.12, "Nudge the next round into the last."),
+  move(:low, 130, 0, 0.16, "Pour a round, low down."),
+  move(:upright, 26, 0, -0.44, "Stop the milk, and step back."),
+  move(:low, 84, 0, -0.1, "Nudge the next round into the last."),
   move(:upright, 22, 0, -0.62),
-  move(:low, 82, 0, -0.32, "Each one bends the others into petals."),
-  move(:upright, 22, 0, -0.72),
-  move(:low, 70, 0, -0.56),
+  move(:low, 68, 0, -0.34, "Each one bends the others into petals."),
+  move(:upright, 22, 0, -0.78),
+  move(:low, 56, 0, -0.58),
   move(:high, 22, 0, -0.74, "Lift, and stroke through them all."),
   move(:high, 76, 0, 0.8),
 ]

@@ -39,6 +39,6 @@ test "wiggling makes leaves, and the same path without a wiggle makes none" {
 
 test "advice stands until a later move has its own" {
   expect Lesson.tulip.advice_at(0) == "Pour a round, low down."
-  expect Lesson.tulip.advice_at(140) == "Stop the milk, and step back."
-  expect Lesson.tulip.advice_at(270) == "Nudge the next round into the last."
+  expect Lesson.tulip.advice_at(130) == "Stop the milk, and step back."
+  expect Lesson.tulip.advice_at(250) == "Nudge the next round into the last."
 }

@@ -26,7 +26,7 @@ pub fn pass_time(tab: BrowserTab, time: Duration) {
 }
 
 // Where a place is on a cup's canvas. x and y are in cup radii from the middle of the cup.
-fn to_pixels(tab: BrowserTab, canvas: Str, x: F64, y: F64) -> (F64, F64) {
+pub fn to_pixels(tab: BrowserTab, canvas: Str, x: F64, y: F64) -> (F64, F64) {
   box = tab.bounding_box(role(:img, canvas))
   radius = min(box.width, box.height) / 3.0
   (box.width / 2.0 + x * radius, box.height / 2.0 + (y + 0.15) * radius)

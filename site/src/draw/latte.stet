@@ -23,7 +23,7 @@ const fleck_radius: F32 = 0.028
 // This makes the dabs of an unbroken layer add up to 1.0.
 const foam_weight: F32 = 3 * speck_area / (pi * foam_radius * foam_radius)
 
-// The map's red is the depth of foam, its green is how flecked the crema is, and its blue is the
+// The map's red is the depth of foam, its green is its stains and the flecks, and its blue is the
 // milk that shows through from below.
 pub fn add_dabs(edit pass: RenderPass, cup: Cup) {
   scale = cup.surface_radius()
@@ -46,7 +46,7 @@ fn add_specks(edit pass: RenderPass, specks: [Speck], radius: F32, scale: F32, i
       across: speck.grain() * (radius * scale * speck.elongation()),
       down: speck.grain().perpendicular() * (radius * scale / speck.elongation()),
     },
-    (pixel, _) => ink * dab(pixel),
+    (pixel, speck) => (ink + rgba(0, ink.r * speck.stain, 0, 0)) * dab(pixel),
   )
 }
 
@@ -61,12 +61,13 @@ pub fn color_at(pixel: Fragment, map: Texture, radius: F32, fullness: F32, blur:
 
   // Crema is darkest where it's squeezed against the foam or the wall, and pales as milk mixes in.
   squeeze = smoothstep(0, 0.6, nearby_foam) * 0.38 + smoothstep(0.14, 0, from_wall) * 0.4
-  tone = 0.72 + fullness * 0.3 + noise(at * 3.5) * 0.2 - here.g * 0.24 - squeeze
+  tone = 0.62 + fullness * 0.3 + noise(at * 3.5) * 0.2 - here.g * 0.24 - squeeze
+  stain = 0.26 * saturate(here.g / max(here.r, 1)) + 0.3 * smoothstep(1, 0.6, nearby_foam)
   color = dark_crema
     .mix(golden_crema, max(tone, 0))
     .mix(caramel, here.b / (0.8 + here.b))
     .mix(caramel, smoothstep(0.08, 0.5, here.r))
-    .mix(milk, smoothstep(0.3, 0.95, here.r))
+    .mix(milk, smoothstep(0.3, 1, here.r) * (1 - stain))
 
   meniscus = at.normalize_or_zero() * (smoothstep(0.035, 0, from_wall) * 0.5)
   slope = foam_slope(map, pixel.uv, blur) + meniscus + bubbles(at / radius, from_wall)

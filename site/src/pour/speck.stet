@@ -9,9 +9,16 @@ pub const farthest: F32 = 0.985
 const most_stretch: F32 = 6
 
 // Its two vectors are kept as plain numbers, which a browser can change without making garbage.
-pub type Speck { x: F32, y: F32, stretch_x: F32 = 0, stretch_y: F32 = 0 }
+// `stain` is how much coffee it picked up as it landed, from 0.0 to 1.0.
+pub type Speck {
+  x: F32,
+  y: F32,
+  stretch_x: F32 = 0,
+  stretch_y: F32 = 0,
+  pub readonly stain: F32 = 0,
+}
 
-pub fn Speck.new(at: Vec2) -> Speck { Speck { x: at.x, y: at.y } }
+pub fn Speck.new(at: Vec2, stain: F32 = 0) -> Speck { Speck { x: at.x, y: at.y, stain } }
 
 pub inline fn Speck.at(self) -> Vec2 { vec2(@x, @y) }
 

@@ -1,6 +1,6 @@
 // The top of the coffee: the foam that floats there, and how the stream moves it about.
 import math { tau }
-import shading { Vec2, direction, mix, random, saturate, sqrt, vec2 }
+import shading { Vec2, direction, mix, random, saturate, sin, sqrt, vec2 }
 import ./current { Current, Motion, Spring }
 import ./landing { Depth }
 import ./lattice { Cell, Lattice }
@@ -55,7 +55,9 @@ pub fn Surface.new() -> Surface {
 pub fn Surface.add_foam(edit self, place: Vec2) {
   claim @foam.size == old @foam.size + 1
 
-  @foam.push(Speck(place))
+  // A stream surges a little, which leaves faint rings in its foam.
+  surge = max(sin(F32(@foam.size) / 160), 0)
+  @foam.push(Speck(place, stain: surge * surge))
 }
 
 pub fn Surface.is_still(self) -> Bool { @restless_ticks <= 0 }
