@@ -9,7 +9,6 @@ with test_tabs
 test "a lesson pours itself into a cup, on a saucer, on a wooden counter" {
   set_time_limit(5m)
   tab = open_page()
-  pass_time(tab, 2s)
   look(tab)
   expect is_foam(color_in(tab, replay_cup, 0.0, 0.15))
   expect is_crema(color_in(tab, replay_cup, -0.7, 0.2))
@@ -25,6 +24,7 @@ test "a lesson pours itself into a cup, on a saucer, on a wooden counter" {
 test "the pitcher is steel with milk in it" {
   set_time_limit(5m)
   tab = open_page()
+  tab.click("Play again")
   pass_time(tab, 400ms)
   look(tab)
   expect is_foam(color_in(tab, replay_cup, 0.0, -0.7))

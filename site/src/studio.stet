@@ -20,6 +20,9 @@ const her_glaze = rgb(0.42, 0.05, 0.035)
 // A slow frame runs no more ticks than this, and neither does the first after a tab was hidden.
 const most_ticks_due = 4.25
 
+// The page opens partway through the first lesson, so that there is foam to see at once.
+const head_start_ticks = 200
+
 pub type Picture = replay_cup | replay_side | her_cup | her_side
 
 pub var has_gpu: Bool? = none
@@ -89,6 +92,8 @@ task find_gpu {
 
 task play {
   var session = Practice(Lesson.heart.recording())
+  for _ in 0..head_start_ticks { _ = session.step(none) }
+
   var last_frame = await Window.next_frame(), ticks_due = 0.25
   loop {
     now = await Window.next_frame()
@@ -98,6 +103,7 @@ task play {
     if @cued.take() is some(recording) { session.play(recording) }
     pace = if @is_slow { 0.5 } else { 1.0 }
     ticks_due = min(ticks_due + seconds * pace * F64(ticks_per_second), most_ticks_due)
+    if ticks_due < 1.0 { continue }
     while ticks_due >= 1.0 {
       if session.step(@input.next_hand()) is some(recording) {
         serve(recording, Portrait(session.cup().surface))
