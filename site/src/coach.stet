@@ -9,6 +9,7 @@ pub table Hint | text: Str {
   diving       | "High, so it dives. Leave the cup to finish."
   missing      | "That's missing the cup!"
   full         | "The cup is full. Take the pitcher away."
+  empty        | "The pitcher is empty. Let go to serve."
   paused       | "Pour again now, or wait to serve it."
 }
 
@@ -17,6 +18,7 @@ pub fn hint(session: Practice) -> Hint {
 }
 
 fn hint_for(cup: Cup) -> Hint {
+  if cup.ledger.in_pitcher == 0 { return :empty }
   if cup.ledger.is_cup_full() { return :full }
   if cup.pitcher.flow == 0 { return :paused }
   if cup.pitcher.aim.length() > 1 { return :missing }

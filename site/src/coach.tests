@@ -15,4 +15,5 @@ test "the hint follows what her milk is doing" {
   expect hint_after(edit session, Hand { x: 0, y: 0, grip: :upright }, 30) == :paused
   expect hint_after(edit session, Hand { x: 1200, y: 0, grip: :low }, 30) == :missing
   expect hint_after(edit session, Hand { x: 0, y: 0, grip: :low }, 640) == :full
+  expect hint_after(edit session, Hand { x: 0, y: 0, grip: :low }, 150) == :empty
 }

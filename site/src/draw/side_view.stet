@@ -27,7 +27,7 @@ pub fn draw(canvas: HTMLCanvasElement, cup: Cup, glaze: Rgb) {
   blur = camera.size.y / F32(frame.height)
   (fullness, tilt) = (cup.fullness(), cup.pitcher.tilt)
   level = 0.42 * (1 - fullness)
-  spout = vec2(cup.pitcher.aim.x, level - mix(0.2, 1.55, lift(cup.pitcher.height)))
+  spout = vec2(cup.pitcher.aim.x, mix(level - 0.2, -1.25, lift(cup.pitcher.height)))
 
   frame.render_to_screen(black, (edit pass) => {
     pass.camera = camera
