@@ -2,7 +2,7 @@
 import math { tau }
 import shading { Vec2, direction, mix, sqrt }
 import ./hand { Grip, Hand, ticks_per_second }
-import ./landing { Height, Speed, highest, lowest }
+import ./landing { Depth, Height, Speed, highest, lowest }
 
 // A flow is in specks a tick. A barista thins the stream as she lifts the pitcher.
 pub const low_flow = 36
@@ -61,6 +61,14 @@ pub data Drop { target: Vec2, drift: Vec2, speed: Speed, fall_ticks: F32, age: F
 
 // `number` counts the specks of a pour. It takes the place of chance, so that a pour repeats.
 pub fn Pitcher.release(self, number: u16) -> Drop {
+  claim if @height == lowest {
+    every foam: Depth { landing.fate(result.speed, foam) == :floats }
+  }
+
+  claim if @height == highest {
+    every foam: Depth { landing.fate(result.speed, foam) == :dives }
+  }
+
   launch = Int(number) * 186 % (landing.fastest_launch + 1)
   speed = landing.speed_after_fall(@height, launch)
   radius = stream_radius * (1 - 0.6 * lift(@height))
