@@ -37,6 +37,7 @@ test "holding floats foam under the pointer, and letting go sends a long stream 
   look(tab)
   expect tab.texts(css(".hers dt")) == ["Pitcher", "Below", "On top", "Spilled"]
   expect tab.texts(css(".hers dd")) == ["180.0 ml", "0.0 ml", "0.0 ml", "0.0 ml"]
+  expect tab.texts(css(".replay .below dd")) == ["2.0 ml"]
   expect is_crema(color_in(tab, her_cup, 0.4, 0.3))
 
   pour_low(tab, 0.4, 0.1, 1500ms)
@@ -57,6 +58,7 @@ test "holding floats foam under the pointer, and letting go sends a long stream 
   expect 55 <= after[1] - before[1] <= 65
   expect after[2] == before[2] > 150 and after.sum() == 1800
   expect is_foam(color_in(tab, her_cup, -0.5, -0.12))
+  expect is_crema(color_in(tab, her_cup, -0.59, -0.12))
   expect color_in(tab, her_cup, -0.53, 0.33).g > bare.g + 25
 }
 
