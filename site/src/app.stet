@@ -2,6 +2,7 @@
 import browser
 import icons { Icon }
 import widgets/toasts
+import widgets/tooltips
 import ./shelf
 import ./shelf_view { Shelf }
 import ./studio
@@ -18,6 +19,7 @@ view Page() {
     <HerStation/>
     <Shelf/>
     <toasts.ToastList/>
+    <tooltips.Tooltips/>
     if studio.has_gpu == false {
       <p class="alert" role="alert">"This page needs a browser that has WebGPU."</p>
     }
@@ -73,7 +75,7 @@ view ReplayStation() {
         <button
           class="ghost icon"
           aria-label="Throw away"
-          title="Throw away"
+          data-tip="Throw away"
           on.click={throw_away(id)}
         >
           <Icon name={icons.trash}/>
@@ -82,7 +84,7 @@ view ReplayStation() {
       <button
         class="ghost icon"
         aria-label="Play again"
-        title="Play again"
+        data-tip="Play again"
         on.click={studio.choose(studio.chosen)}
       >
         <Icon name={icons.rotate_ccw}/>
