@@ -11,6 +11,14 @@ pub fn Tally.of(ledger: Ledger) -> Tally {
   claim is_near(result.in_pitcher, ledger.in_pitcher) and is_near(result.below, ledger.below)
   claim is_near(result.on_top, ledger.on_top) and is_near(result.spilled, ledger.spilled)
 
+  // She's never shown milk in a place that has none, or an empty pitcher that still has some.
+  claim if ledger.spilled == 0 { result.spilled == 0 }
+  claim (result.in_pitcher == 0) == (ledger.in_pitcher == 0)
+
+  claim is_rounded_down(result.below, ledger.below)
+  claim is_rounded_down(result.on_top, ledger.on_top)
+  claim if ledger.in_pitcher > 0 { is_rounded_down(result.spilled, ledger.spilled) }
+
   (below, on_top) = (ledger.below / specks_per_tenth, ledger.on_top / specks_per_tenth)
   outside_cup = 1800 - below - on_top
 
@@ -21,4 +29,17 @@ pub fn Tally.of(ledger: Ledger) -> Tally {
 
 spec fn is_near(tenths: Int, specks: Int) -> Bool {
   tenths >= 0 and -45 < tenths * 15 - specks < 45
+}
+
+spec fn is_rounded_down(tenths: Int, specks: Int) -> Bool { 0 <= specks - tenths * 15 < 15 }
+
+// Rounding never makes it look as if milk had run back into the pitcher.
+pub proof fn figures_never_run_backward(earlier: Ledger, later: Ledger) {
+  require earlier.below <= later.below and earlier.on_top <= later.on_top
+  require earlier.spilled <= later.spilled
+
+  spec was = Tally.of(earlier)
+  spec now = Tally.of(later)
+  claim now.in_pitcher <= was.in_pitcher
+  claim was.below <= now.below and was.on_top <= now.on_top and was.spilled <= now.spilled
 }
