@@ -27,6 +27,11 @@ pub fn speed_after_fall(height: Height, launch: Launch) -> Speed {
   (launch * launch + 2 * gravity * height).isqrt()
 }
 
+// Whether a speck can land at this speed, if it left the spout at 0 to 300 mm/s and fell freely.
+pub spec fn fits_fall(speed: Int, height: Int) -> Bool {
+  2 * 9810 * height < (speed + 1) * (speed + 1) and speed * speed <= 300 * 300 + 2 * 9810 * height
+}
+
 // The fastest landing that the surface can bear. Foam cushions it, up to two layers deep.
 pub fn speed_limit(foam: Depth) -> Speed { crema_holds + min(foam, deepest_cushion) }
 
@@ -47,4 +52,16 @@ pub proof fn gentler_never_sinks(slow: Speed, fast: Speed, thin: Depth, thick: D
 pub proof fn low_floats_and_high_dives(launch: Launch, foam: Depth) {
   claim fate(speed_after_fall(lowest, launch), foam) == :floats
   claim fate(speed_after_fall(highest, launch), foam) == :dives
+}
+
+// Only between these heights do a speck's launch and the foam beneath it matter.
+pub proof fn height_decides_at_the_ends(speed: Speed, height: Height, foam: Depth) {
+  require fits_fall(speed, height)
+  claim if height <= 15 { fate(speed, foam) == :floats }
+  claim if height >= 35 { fate(speed, foam) == :dives }
+}
+
+pub proof fn foam_decides_in_the_middle(speed: Speed, height: Height) {
+  require fits_fall(speed, height) and 20 <= height <= 29
+  claim fate(speed, 0) == :dives and fate(speed, 200) == :floats
 }

@@ -33,6 +33,10 @@ pub fn Pitcher.follow(edit self, hand: Hand) {
   claim if hand.grip == :low { @height < old @height or @height == lowest }
   claim if hand.grip != :low { @height > old @height or @height == highest }
 
+  // An upright pitcher's stream dies away, and a tipped one pours once it has reached the hand.
+  claim if hand.grip == :upright { @flow < old @flow or @flow == 0 }
+  claim if hand.grip != :upright and (old @flow > 0 or @velocity.length() <= 0.1) { @flow > 0 }
+
   @velocity = (hand.place() - @aim) * responsiveness
   @aim += @velocity
   @tilt = if hand.grip == :upright { mix(@tilt, 0, 0.15) } else { mix(@tilt, 1, 0.35) }
@@ -61,6 +65,8 @@ pub data Drop { target: Vec2, drift: Vec2, speed: Speed, fall_ticks: F32, age: F
 
 // `number` counts the specks of a pour. It takes the place of chance, so that a pour repeats.
 pub fn Pitcher.release(self, number: u16) -> Drop {
+  claim landing.fits_fall(result.speed, @height)
+
   claim if @height == lowest {
     every foam: Depth { landing.fate(result.speed, foam) == :floats }
   }
@@ -84,6 +90,12 @@ pub fn Pitcher.release(self, number: u16) -> Drop {
     age: head_start,
     number,
   }
+}
+
+// Lifting the spout by even a millimeter makes a speck land faster, and nothing else about the
+// pitcher changes its speed.
+pub proof fn higher_lands_faster(one: Pitcher, other: Pitcher, number: u16) {
+  claim (one.height < other.height) == (one.release(number).speed < other.release(number).speed)
 }
 
 // A fraction that fills 0.0 to 1.0 more evenly than a random one would, as `number` goes up.

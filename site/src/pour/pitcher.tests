@@ -27,6 +27,18 @@ test "a speck lands under the spout, at the speed that its fall gives it" (
   expect 1 < drop.fall_ticks < 8
 }
 
+test "on bare crema, fewer specks float with each millimeter from 15 to 20" {
+  floating = List.filled_by(6, k => {
+    pitcher = Pitcher { aim: Vec2.zero(), height: 15 + k }
+    List
+      .filled_by(1000, number => pitcher.release(u16(number)))
+      .count(drop => landing.fate(drop.speed, 0) == :floats)
+  })
+
+  expect floating[0] == 1000 and floating[5] == 0
+  for k in 1..6 { expect floating[k] < floating[k - 1] }
+}
+
 test "a hand far off the table is kept within reach" {
   expect Hand.at(vec2(-90, 0.2504), :low) == Hand { x: -4000, y: 250, grip: :low }
 }
