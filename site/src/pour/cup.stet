@@ -25,6 +25,10 @@ pub type Cup {
   claim @surface.foam.size == @ledger.on_top
   claim @puddles.sum(puddle => puddle.specks) == @ledger.spilled
   claim @falling.size <= @ledger.in_pitcher
+  // The specks in the air are on their way down, and each is numbered by how many were left to
+  // pour.
+  claim every drop in @falling { drop.will_land() }
+  claim every drop in @falling { drop.number > @ledger.in_pitcher - @falling.size }
 
 // A cup of espresso, with a full pitcher held high over `aim`.
 pub fn Cup.new(aim: Vec2) -> Cup {
@@ -42,43 +46,110 @@ fn Cup.on_surface(self, place: Vec2) -> Vec2 { speck.inside_wall(place / @surfac
 
 pub fn Cup.foam_under(self, place: Vec2) -> Depth { @surface.depth_at(@on_surface(place)) }
 
+// The specks that haven't left the spout.
+pub fn Cup.unpoured(self) -> Int { @ledger.in_pitcher - @falling.size }
+
 pub fn Cup.step(edit self, hand: Hand) {
-  // Milk that has been poured stays poured.
+  // Milk that has been poured stays poured, and stays where it landed.
   claim @ledger.in_pitcher <= old @ledger.in_pitcher
+  claim @ledger.below >= old @ledger.below and @ledger.on_top >= old @ledger.on_top
+  claim @ledger.spilled >= old @ledger.spilled
 
-  @pitcher.follow(hand)
-  for edit drop in @falling { drop.age += 1 }
-  for edit drop in @sinking { drop.age += 1 }
-  @sinking.retain(drop => drop.age - drop.fall_ticks < mixing_ticks)
+  // Each speck in the air falls for a tick, and lands if its time is up.
+  spec fallen = (old @falling).map(drop => drop.a_tick_later())
+  spec landed = fallen.filter(drop => drop.has_landed())
+  spec aloft = fallen.filter(drop => not drop.has_landed())
+  claim @ledger.in_pitcher == old @ledger.in_pitcher - landed.size
 
-  var floated = Impact(), dived = Impact()
-  while @falling.find_where(drop => drop.has_landed()) is some(index) {
-    @land(@falling.swap_remove(index), edit floated, edit dived)
+  // The rest are joined by a tick's flow, which falls from where her hand has moved the spout.
+  claim identical(@pitcher, (old @pitcher).following(hand))
+  claim @falling.size == aloft.size + min(@pitcher.flow, old @unpoured())
+  claim is_permutation(@falling[..aloft.size], aloft)
+  claim every k, drop in @falling[aloft.size..] {
+    identical(drop, @pitcher.release(u16(old @unpoured() - k)))
   }
 
+  @pitcher.follow(hand)
+  @fall()
+
+  var floated = Impact(), dived = Impact()
+  @land_all(edit floated, edit dived)
   @surface.step(floated, dived)
   @pour()
 }
 
+fn Cup.fall(edit self) {
+  claim identical(@falling, (old @falling).map(drop => drop.a_tick_later()))
+
+  for edit drop in @falling { drop.age += 1 }
+  for edit drop in @sinking { drop.age += 1 }
+  @sinking.retain(drop => drop.age - drop.fall_ticks < mixing_ticks)
+}
+
+fn Cup.land_all(edit self, edit floated: Impact, edit dived: Impact) {
+  claim is_permutation(@falling, (old @falling).filter(drop => not drop.has_landed()))
+  claim @ledger.in_pitcher
+    == old @ledger.in_pitcher - (old @falling).filter(drop => drop.has_landed()).size
+  claim @unpoured() == old @unpoured()
+  claim @ledger.below >= old @ledger.below and @ledger.on_top >= old @ledger.on_top
+  claim @ledger.spilled >= old @ledger.spilled
+
+  spec var landed: [Drop] = []
+  while @falling.find_where(drop => drop.has_landed()) is some(index) {
+    invariant is_permutation(@falling + landed, old @falling)
+    invariant every drop in landed { drop.has_landed() }
+    invariant @ledger.in_pitcher == old @ledger.in_pitcher - landed.size
+
+    spec landed = landed + [@falling[index]]
+    @land(index, edit floated, edit dived)
+  }
+
+  proof sorted_out(old @falling, @falling, landed)
+}
+
+proof fn sorted_out(drops: [Drop], aloft: [Drop], landed: [Drop]) {
+  require is_permutation(aloft + landed, drops)
+  require aloft.all(drop => not drop.has_landed()) and landed.all(drop => drop.has_landed())
+  claim is_permutation(aloft, drops.filter(drop => not drop.has_landed()))
+  claim is_permutation(landed, drops.filter(drop => drop.has_landed()))
+
+  filter_all(aloft, drop => not drop.has_landed())
+  filter_none(landed, drop => not drop.has_landed())
+  filter_all(landed, drop => drop.has_landed())
+  filter_none(aloft, drop => drop.has_landed())
+  prove identical((aloft + landed).filter(drop => drop.has_landed()), landed)
+  prove identical((aloft + landed).filter(drop => not drop.has_landed()), aloft)
+
+  permutation_filter(aloft + landed, drops, drop => drop.has_landed())
+  permutation_filter(aloft + landed, drops, drop => not drop.has_landed())
+}
+
 fn Cup.pour(edit self) {
   claim @ledger == old @ledger
+  claim @falling.size == old @falling.size + min(@pitcher.flow, old @unpoured())
+  claim identical(@falling[..old @falling.size], old @falling)
+  claim every k, drop in @falling[old @falling.size..] {
+    identical(drop, @pitcher.release(u16(old @unpoured() - k)))
+  }
 
   for _ in 0..@pitcher.flow {
-    left = @ledger.in_pitcher - @falling.size
-    if left > 0 { @falling.push(@pitcher.release(u16(left))) }
+    if @unpoured() > 0 { @falling.push(@pitcher.release(u16(@unpoured()))) }
   }
 }
 
 // Every speck that leaves the pitcher comes through here.
-fn Cup.land(edit self, drop: Drop, edit floated: Impact, edit dived: Impact) {
-  proved require @falling.size < @ledger.in_pitcher
-  spec stays_in = drop.target.length() <= 1 and old @ledger.in_cup() < ledger.room_in_cup
-  spec is_gentle = drop.speed <= 620 + min(old @foam_under(drop.target), 200)
+fn Cup.land(edit self, index: Int, edit floated: Impact, edit dived: Impact) {
+  proved require 0 <= index < @falling.size
+  spec due = old @falling[index]
+  spec stays_in = due.target.length() <= 1 and old @ledger.in_cup() < ledger.room_in_cup
+  spec is_gentle = due.speed <= 620 + min((old self).foam_under(due.target), 200)
+  claim is_permutation(@falling + [due], old @falling)
   claim @ledger.in_pitcher == old @ledger.in_pitcher - 1
   claim @ledger.on_top == old @ledger.on_top + (if stays_in and is_gentle { 1 } else { 0 })
   claim @ledger.below == old @ledger.below + (if stays_in and not is_gentle { 1 } else { 0 })
 
-  (place, fate) = (@on_surface(drop.target), @fate_of(drop))
+  (place, fate) = (@on_surface(@falling[index].target), @fate_of(@falling[index]))
+  drop = @falling.swap_remove(index)
   @ledger.record(fate)
   match fate {
     :floats => {

@@ -1,4 +1,5 @@
 import shading { vec2 }
+import ./airtime
 import ./hand { Grip }
 
 fn hold(edit cup: Cup, place: Vec2, grip: Grip, ticks: Int) {
@@ -19,6 +20,16 @@ test "a high pour all dives" {
   cup = poured(vec2(0.3, 0), :high, 40)
   expect cup.ledger.below > 400
   expect (cup.ledger.on_top, cup.ledger.spilled, cup.sinking.size) == (0, 0, cup.ledger.below)
+}
+
+test "a stream from the highest spout has all landed eight ticks after it stops" {
+  var cup = poured(vec2(0, 0), :high, 20)
+  hold(edit cup, vec2(0, 0), :upright, 1)
+  expect cup.falling.size > 60 and airtime.every_speck_lands(cup, [hand.resting; 8])
+
+  // The flow rose by 3 a tick to 15, and then there was one tick of 6.
+  hold(edit cup, vec2(0, 0), :upright, 8)
+  expect cup.falling.is_empty() and cup.ledger.below == 3 + 6 + 9 + 12 + 16 * 15 + 6
 }
 
 test "once the spout is down, every speck floats, around the place where it landed" {

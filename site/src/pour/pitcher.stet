@@ -51,6 +51,12 @@ pub fn Pitcher.follow(edit self, hand: Hand) {
   @flow = steady_flow(hand.grip, @height).clamp(@flow - 9, @flow + 3)
 }
 
+// This is for claims, which can't make a call that edits.
+pub fn Pitcher.following(take self, hand: Hand) -> Pitcher {
+  @follow(hand)
+  self
+}
+
 fn steady_flow(grip: Grip, height: Height) -> Flow {
   if grip == :upright { return 0 }
   low_flow - (low_flow - high_flow) * (height - lowest) / (highest - lowest)
@@ -66,6 +72,7 @@ pub data Drop { target: Vec2, drift: Vec2, speed: Speed, fall_ticks: F32, age: F
 // `number` counts the specks of a pour. It takes the place of chance, so that a pour repeats.
 pub fn Pitcher.release(self, number: u16) -> Drop {
   claim landing.fits_fall(result.speed, @height)
+  claim result.number == number and result.will_land()
 
   claim if @height == lowest {
     every foam: Depth { landing.fate(result.speed, foam) == :floats }
@@ -102,6 +109,11 @@ pub proof fn higher_lands_faster(one: Pitcher, other: Pitcher, number: u16) {
 fn evenly(number: u16, stride: u16) -> F32 { F32(number *% stride) / 65_536 }
 
 pub fn Drop.has_landed(self) -> Bool { @age >= @fall_ticks }
+
+// Its fall is short, and has no NaN in it, which would keep it in the air forever.
+pub spec fn Drop.will_land(self) -> Bool { 0 <= @age and @fall_ticks <= 7.9 }
+
+pub spec fn Drop.a_tick_later(self) -> Drop { Drop { ..self, age: @age + 1 } }
 
 // How much of its height it has fallen, from 0.0 to 1.0.
 pub fn Drop.progress(self) -> F32 {

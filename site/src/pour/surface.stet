@@ -28,6 +28,7 @@ pub type Surface {
   current: Current,
   restless_ticks: Int = 0,
 }
+  claim @layers.size == points.size()
 
 // The specks that met one fate during a tick, which act on the surface together.
 pub type Impact { count: F32 = 0, places: Vec2 = Vec2.zero(), drifts: Vec2 = Vec2.zero() }
@@ -64,6 +65,8 @@ pub fn Surface.is_still(self) -> Bool { @restless_ticks <= 0 }
 
 // The depth of the foam at a place, as of the last step.
 pub fn Surface.depth_at(self, place: Vec2) -> Depth {
+  claim never panics
+
   cell = points.cell(place)
   top = mix(@layers[cell.top], @layers[cell.top + 1], cell.across)
   bottom = mix(@layers[cell.bottom], @layers[cell.bottom + 1], cell.across)

@@ -1,0 +1,66 @@
+// A proof that no speck stays in the air. It takes several steps of a cup, which a claim can't do,
+// so it's written as a function that's proved to return true. The page never calls it.
+import ./cup { Cup }
+import ./hand { Hand }
+import ./pitcher { Drop }
+
+// Whatever her hand does next, every speck that's in the air lands within eight ticks. Specks are
+// numbered downward, so any that's in the air after that has left the spout since.
+pub fn every_speck_lands(take cup: Cup, hands: [Hand; 8]) -> Bool {
+  claim result
+
+  next_number = cup.unpoured()
+  prove every drop in cup.falling { drop.number > next_number }
+  for tick, hand in hands {
+    invariant cup.unpoured() <= next_number
+    invariant every drop in cup.falling { drop.number <= next_number or has_stayed_up(drop, tick) }
+
+    keep_falling(edit cup, hand, next_number, tick)
+  }
+
+  cup.falling.all(drop => drop.number <= next_number)
+}
+
+// The 0.99 leaves room for rounding.
+spec fn has_stayed_up(drop: Drop, ticks: Int) -> Bool {
+  ticks == 0 or (ticks <= 7 and 0 < ticks and drop.age >= 0.99 * F32(ticks))
+}
+
+proof fn ages_by_a_tick(drop: Drop, ticks: Int) {
+  require drop.will_land() and has_stayed_up(drop, ticks)
+  claim drop.a_tick_later().has_landed() or has_stayed_up(drop.a_tick_later(), ticks + 1) by {
+    cases ticks
+  }
+}
+
+fn keep_falling(edit cup: Cup, hand: Hand, next_number: Int, ticks: Int) {
+  proved require cup.unpoured() <= next_number
+  proved require every drop in cup.falling {
+    drop.number <= next_number or has_stayed_up(drop, ticks)
+  }
+
+  claim cup.unpoured() <= next_number
+  claim every drop in cup.falling { drop.number <= next_number or has_stayed_up(drop, ticks + 1) }
+
+  prove every drop in cup.falling {
+    if drop.number > next_number {
+      drop.a_tick_later().has_landed() or has_stayed_up(drop.a_tick_later(), ticks + 1)
+    }
+  } by {
+    ages_by_a_tick(drop, ticks)
+  }
+
+  spec fallen = cup.falling.map(drop => drop.a_tick_later())
+  spec aloft = fallen.filter(drop => not drop.has_landed())
+  prove every drop in fallen {
+    drop.number <= next_number or drop.has_landed() or has_stayed_up(drop, ticks + 1)
+  }
+
+  prove every drop in aloft { drop.number <= next_number or has_stayed_up(drop, ticks + 1) }
+  cup.step(hand)
+  prove every drop in cup.falling[..aloft.size] {
+    drop.number <= next_number or has_stayed_up(drop, ticks + 1)
+  }
+
+  prove every drop in cup.falling[aloft.size..] { drop.number <= next_number }
+}
