@@ -36,15 +36,42 @@ pub fn Cup.new(aim: Vec2) -> Cup {
 }
 
 // How full it is, from 0.0 with only the espresso to 1.0 at the brim.
-pub fn Cup.fullness(self) -> F32 { F32(@ledger.in_cup()) / F32(ledger.room_in_cup) }
+pub fn Cup.fullness(self) -> F32 { fullness_with(@ledger.in_cup()) }
+
+pub fn Cup.surface_radius(self) -> F32 { radius_with(@ledger.in_cup()) }
+
+pub fn Cup.foam_under(self, place: Vec2) -> Depth {
+  @surface.depth_at(on_surface(place, @ledger.in_cup()))
+}
+
+fn fullness_with(in_cup: Int) -> F32 { F32(in_cup) / F32(ledger.room_in_cup) }
 
 // The cup is a bowl, so the surface widens as it rises.
-pub fn Cup.surface_radius(self) -> F32 { mix(0.89, 1, @fullness()) }
+fn radius_with(in_cup: Int) -> F32 { mix(0.89, 1, fullness_with(in_cup)) }
 
 // The point of the surface that's under a place in the cup. Milk runs there from the bare wall.
-fn Cup.on_surface(self, place: Vec2) -> Vec2 { speck.inside_wall(place / @surface_radius()) }
+fn on_surface(place: Vec2, in_cup: Int) -> Vec2 { speck.inside_wall(place / radius_with(in_cup)) }
 
-pub fn Cup.foam_under(self, place: Vec2) -> Depth { @surface.depth_at(@on_surface(place)) }
+// The rule for a speck that comes down when the cup has this surface, and holds this many.
+spec fn fate_by_rule(drop: Drop, beneath: Surface, in_cup: Int) -> Fate {
+  if not (drop.target.length() <= 1 and 0 <= in_cup < 22_500) { return :spills }
+  foam = beneath.depth_at(on_surface(drop.target, in_cup))
+  if drop.speed <= 620 + min(foam, 200) { :floats } else { :dives }
+}
+
+// The same for specks that come down in turn. Each that stays in raises the level for the next.
+spec fn fates_by_rule(drops: [Drop], beneath: Surface, in_cup: Int) -> [Fate] {
+  if drops.is_empty() { return [] }
+  earlier = fates_by_rule(drops[..drops.size - 1], beneath, in_cup)
+  level = in_cup + earlier.count_of(:floats) + earlier.count_of(:dives)
+  earlier + [fate_by_rule(drops[drops.size - 1], beneath, level)]
+}
+
+spec fn has_gained(now: Ledger, was: Ledger, fates: [Fate]) -> Bool {
+  now.on_top == was.on_top + fates.count_of(:floats)
+    and now.below == was.below + fates.count_of(:dives)
+    and now.spilled == was.spilled + fates.count_of(:spills)
+}
 
 // The specks that haven't left the spout.
 pub fn Cup.unpoured(self) -> Int { @ledger.in_pitcher - @falling.size }
@@ -60,6 +87,12 @@ pub fn Cup.step(edit self, hand: Hand) {
   spec landed = fallen.filter(drop => drop.has_landed())
   spec aloft = fallen.filter(drop => not drop.has_landed())
   claim @ledger.in_pitcher == old @ledger.in_pitcher - landed.size
+
+  // Those land one at a time, and each floats, dives or spills just as the rule says.
+  claim any order: List<Drop> {
+    is_permutation(order, landed)
+      and has_gained(@ledger, old @ledger, fates_by_rule(order, old @surface, old @ledger.in_cup()))
+  }
 
   // The rest are joined by a tick's flow, which falls from where her hand has moved the spout.
   claim identical(@pitcher, (old @pitcher).following(hand))
@@ -93,11 +126,21 @@ fn Cup.land_all(edit self, edit floated: Impact, edit dived: Impact) {
   claim @unpoured() == old @unpoured()
   claim @ledger.below >= old @ledger.below and @ledger.on_top >= old @ledger.on_top
   claim @ledger.spilled >= old @ledger.spilled
+  claim any order: List<Drop> {
+    is_permutation(order, (old @falling).filter(drop => drop.has_landed()))
+      and has_gained(@ledger, old @ledger, fates_by_rule(order, old @surface, old @ledger.in_cup()))
+  }
 
   spec var landed: [Drop] = []
   while @falling.find_where(drop => drop.has_landed()) is some(index) {
     invariant is_permutation(@falling + landed, old @falling)
     invariant every drop in landed { drop.has_landed() }
+    invariant every at: Vec2 { @surface.depth_at(at) == (old @surface).depth_at(at) }
+    invariant has_gained(
+      @ledger,
+      old @ledger,
+      fates_by_rule(landed, old @surface, old @ledger.in_cup()),
+    )
     invariant @ledger.in_pitcher == old @ledger.in_pitcher - landed.size
 
     spec landed = landed + [@falling[index]]
@@ -144,11 +187,12 @@ fn Cup.land(edit self, index: Int, edit floated: Impact, edit dived: Impact) {
   spec stays_in = due.target.length() <= 1 and old @ledger.in_cup() < ledger.room_in_cup
   spec is_gentle = due.speed <= 620 + min((old self).foam_under(due.target), 200)
   claim is_permutation(@falling + [due], old @falling)
+  claim every at: Vec2 { @surface.depth_at(at) == (old @surface).depth_at(at) }
   claim @ledger.in_pitcher == old @ledger.in_pitcher - 1
   claim @ledger.on_top == old @ledger.on_top + (if stays_in and is_gentle { 1 } else { 0 })
   claim @ledger.below == old @ledger.below + (if stays_in and not is_gentle { 1 } else { 0 })
 
-  (place, fate) = (@on_surface(@falling[index].target), @fate_of(@falling[index]))
+  (place, fate) = (on_surface(@falling[index].target, @ledger.in_cup()), @fate_of(@falling[index]))
   drop = @falling.swap_remove(index)
   @ledger.record(fate)
   match fate {

@@ -48,6 +48,19 @@ test "the same speck floats on foam, and dives beside it" {
   expect cup.fate_of(Drop { ..drop, target: vec2(-0.4, 0.05) }) == :dives
 }
 
+// How many specks dive while the spout comes down at a place.
+fn lost_in_lowering(take cup: Cup, place: Vec2) -> Int {
+  hold(edit cup, place, :upright, 70)
+  before = cup.ledger.below
+  hold(edit cup, place, :low, 30)
+  cup.ledger.below - before
+}
+
+test "as the spout comes down, milk starts to float sooner over foam than over bare crema" {
+  cup = poured(vec2(0.4, 0), :low, 60)
+  expect lost_in_lowering(cup, vec2(0.4, 0.1)) + 20 < lost_in_lowering(cup, vec2(-0.4, 0.1))
+}
+
 test "milk that misses the cup makes a puddle where it falls" {
   cup = poured(vec2(1.3, 0.2), :low, 40)
   expect cup.ledger.in_cup() == 0 and cup.ledger.spilled > 900

@@ -55,6 +55,7 @@ pub fn Surface.new() -> Surface {
 
 pub fn Surface.add_foam(edit self, place: Vec2) {
   claim @foam.size == old @foam.size + 1
+  claim every at: Vec2 { @depth_at(at) == (old self).depth_at(at) }
 
   // A stream surges a little, which leaves faint rings in its foam.
   surge = max(sin(F32(@foam.size) / 160), 0)
