@@ -1,7 +1,8 @@
 // The two cups on the counter: hers, and the replay that's beside it.
 import ./pour/cup { Cup }
 import ./pour/hand { Hand }
-import ./pour/replay { Attempt, Recording, Replay }
+import ./pour/replay { Attempt, Recording, Replay, cup_after, stepped }
+import ./pour/surface { settling_ticks }
 
 // A pour is over once no milk has fallen for this long. A shorter pause is part of the pour.
 const patience_ticks = 110
@@ -9,50 +10,126 @@ const patience_ticks = 110
 // Between attempts, her last cup stays on the counter.
 type Stage = waiting(Cup) | pouring(Attempt)
 
-pub type Practice { stage: Stage, pub readonly replay: Replay, dry_ticks: Int = 0 }
-
-pub fn Practice.new(beside: Recording) -> Practice {
-  Practice { stage: :waiting(Cup(hand.resting.place())), replay: Replay(beside) }
-}
-
-pub fn Practice.cup(self) -> read Cup {
-  match @stage {
+fn Stage.cup(self) -> read Cup {
+  match self {
     :waiting(served) => served
     :pouring(attempt) => attempt.cup
   }
 }
 
+// `last_served` is the recording that `step` last returned. It's only kept in proofs.
+pub type Practice {
+  stage: Stage,
+  pub readonly replay: Replay,
+  dry_ticks: Int = 0,
+  last_served: ProofOnly<Recording?> = proof_only(none),
+}
+  // However long a served cup has stood on the counter, it's the one that its recording makes.
+  claim if @stage is :waiting(served) and @last_served is some(recording) {
+    served.has_same_milk(cup_after(recording.start, recording.hands))
+  }
+  claim if @stage is :waiting(served) { served.is_at_rest() }
+  // Her cup settles while she waits for it, so it's at rest by the time that it's served.
+  claim if @stage is :pouring(attempt) and @dry_ticks > 0 {
+    attempt.cup.has_no_stream()
+      and attempt.cup.surface.restless_ticks <= max(settling_ticks + 1 - @dry_ticks, 0)
+  }
+  claim @dry_ticks >= 0
+
+pub fn Practice.new(beside: Recording) -> Practice {
+  Practice { stage: :waiting(Cup(hand.resting.place())), replay: Replay(beside) }
+}
+
+pub fn Practice.cup(self) -> read Cup { @stage.cup() }
+
 pub fn Practice.is_pouring(self) -> Bool { @stage is :pouring(_) }
 
-pub fn Practice.play(edit self, recording: Recording) { @replay = Replay(recording) }
+pub fn Practice.play(edit self, recording: Recording) {
+  claim @replay.recording == recording and @replay.tick == 0
+  claim identical(self, Practice { ..old self, replay: @replay })
+
+  @replay = Replay(recording)
+}
 
 // Moves both cups on by a tick. If that ends her attempt, this returns its recording.
 pub fn Practice.step(edit self, held: Hand?) -> Recording? {
+  // No attempt ends without handing over its recording, which makes the very cup that's left.
+  claim (result is not none) == (old @is_pouring() and not @is_pouring())
+  claim if result is some(recording) {
+    identical(@cup(), cup_after(recording.start, recording.hands))
+  }
+
+  claim @last_served == if result is none { old @last_served } else { result }
+
+  // Only a press over the cup starts an attempt. Until then, her last cup stays as it is.
+  spec is_pressing = held is some(hers) and hers.grip == :low
+  spec begins =
+    not old @is_pouring() and is_pressing and held is some(over) and over.place().length() < 1
+  claim if begins { @is_pouring() and @cup().ledger.in_pitcher == 27_000 }
+  claim if not old @is_pouring() and not begins {
+    not @is_pouring() and @cup().has_same_milk(old @cup())
+  }
+
+  // While she has the pitcher tipped, her cup goes on by just that hand. It isn't taken from her
+  // while she's pressing.
+  claim if old @is_pouring() and held is some(tipped) and tipped.grip != :upright {
+    identical(@cup(), stepped(old @cup(), tipped))
+  }
+
+  claim if is_pressing { result is none }
+
+  // The replay keeps time with her.
+  spec tick = if begins { 1 } else { old @replay.tick + 1 }
+  claim @replay.recording == old @replay.recording
+  claim @replay.tick == min(tick, @replay.recording.hands.size)
+
   now = @steer(held)
   if not @is_pouring() and now.grip == :low and now.place().length() < 1 { @begin(now) }
 
   @replay.step()
+  @step_her_cup(now)
+  if @dry_ticks >= patience_ticks { @serve() } else { none }
+}
+
+fn Practice.step_her_cup(edit self, now: Hand) {
+  claim identical(self, Practice { ..old self, stage: @stage, dry_ticks: @dry_ticks })
+  claim @is_pouring() == old @is_pouring()
+  claim if @is_pouring() {
+    identical(@cup(), stepped(old @cup(), now))
+  } else {
+    @cup().has_same_milk(old @cup())
+  }
+
+  claim if old @cup().falling.is_empty() {
+    @cup().ledger.in_pitcher == old @cup().ledger.in_pitcher
+  }
+
+  claim if now.grip == :low { @dry_ticks == 0 }
+
   match edit @stage {
     :waiting(served) => served.step(Hand { ..now, grip: :upright })
     :pouring(attempt) => attempt.step(now)
   }
 
   // If the pour ended while she held an empty pitcher down, the next tick would start another.
-  is_dry = @cup().falling.is_empty() and now.grip != :low
+  is_dry = @stage.cup().falling.is_empty() and now.grip != :low
   @dry_ticks = if is_dry { @dry_ticks + 1 } else { 0 }
-  if @dry_ticks >= patience_ticks { @serve() } else { none }
 }
 
 // The replay starts over with her, so that she can keep time with it.
 fn Practice.begin(edit self, start: Hand) {
   @stage = :pouring(Attempt(start))
   @replay = Replay(@replay.recording)
+  @dry_ticks = 0
 }
 
 fn Practice.serve(edit self) -> Recording? {
+  proved require @dry_ticks > settling_ticks
+
   :pouring(attempt) = @stage else return none
   recording = copy attempt.recording
   @stage = :waiting(attempt.cup)
+  @last_served = proof_only(some(recording))
   recording
 }
 
@@ -62,4 +139,12 @@ fn Practice.steer(self, held: Hand?) -> Hand {
   now = held else Hand.at(@cup().pitcher.aim, :upright)
   has_left = held is none or (now.grip == :upright and now.place().length() >= hand.pouring_radius)
   if has_left and @dry_ticks > 15 { hand.resting } else { now }
+}
+
+// Played to its end, a served recording shows the cup that she was left with, whatever she pours
+// beside it.
+pub proof fn a_served_cup_replays_the_same(hers: Practice, later: Practice) {
+  require not hers.is_pouring() and hers.last_served == some(later.replay.recording)
+  require later.replay.is_over()
+  claim later.replay.cup.has_same_milk(hers.cup())
 }

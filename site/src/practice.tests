@@ -46,6 +46,20 @@ test "a pour outlasts a pause, is served once, and replays the same beside a dif
   expect practice.replay.cup.surface == first.surface
 }
 
+test "a cup is served just under two seconds after its last speck lands, and then left alone" {
+  var practice = Practice(Lesson.heart.recording())
+  _ = hold(edit practice, pressed, 40)
+  while not practice.cup().falling.is_empty() { _ = practice.step(none) }
+  expect hold(edit practice, none, 108).is_empty()
+  served = hold(edit practice, none, 1)
+  expect served.size == 1
+
+  expect hold(edit practice, Hand { ..pressed, grip: :high }, 120).is_empty()
+  expect hold(edit practice, Hand { ..pressed, x: 1000 }, 120).is_empty()
+  replayed = served[0].outcome()
+  expect practice.cup().ledger == replayed.ledger and practice.cup().surface == replayed.surface
+}
+
 test "a cup isn't thrown away while she holds the empty pitcher over it" {
   set_time_limit(120s)
   var practice = Practice(Lesson.heart.recording())

@@ -32,6 +32,8 @@ pub type Cup {
 
 // A cup of espresso, with a full pitcher held high over `aim`.
 pub fn Cup.new(aim: Vec2) -> Cup {
+  claim result.ledger.in_pitcher == ledger.all_milk and result.is_at_rest()
+
   Cup { ledger: Ledger(), pitcher: Pitcher { aim }, surface: Surface() }
 }
 
@@ -76,6 +78,19 @@ spec fn has_gained(now: Ledger, was: Ledger, fates: [Fate]) -> Bool {
 // The specks that haven't left the spout.
 pub fn Cup.unpoured(self) -> Int { @ledger.in_pitcher - @falling.size }
 
+pub spec fn Cup.has_no_stream(self) -> Bool {
+  @falling.is_empty() and (@pitcher.flow == 0 or @ledger.in_pitcher == 0)
+}
+
+pub spec fn Cup.is_at_rest(self) -> Bool { @has_no_stream() and @surface.is_still() }
+
+// Whether every speck that has landed is in the same place in both, wherever their pitchers are.
+pub spec fn Cup.has_same_milk(self, other: Cup) -> Bool {
+  @ledger == other.ledger
+    and identical(@surface, other.surface)
+    and identical(@puddles, other.puddles)
+}
+
 pub fn Cup.step(edit self, hand: Hand) {
   // Milk that has been poured stays poured, and stays where it landed.
   claim @ledger.in_pitcher <= old @ledger.in_pitcher
@@ -100,6 +115,15 @@ pub fn Cup.step(edit self, hand: Hand) {
   claim is_permutation(@falling[..aloft.size], aloft)
   claim every k, drop in @falling[aloft.size..] {
     identical(drop, @pitcher.release(u16(old @unpoured() - k)))
+  }
+
+  // Once the stream has stopped it settles, and then an upright pitcher can't disturb it.
+  claim if old @falling.is_empty() {
+    @surface.restless_ticks == max(old @surface.restless_ticks - 1, 0)
+  }
+
+  claim if old @is_at_rest() and hand.grip == :upright {
+    @is_at_rest() and @has_same_milk(old self)
   }
 
   @pitcher.follow(hand)
@@ -129,6 +153,10 @@ fn Cup.land_all(edit self, edit floated: Impact, edit dived: Impact) {
   claim any order: List<Drop> {
     is_permutation(order, (old @falling).filter(drop => drop.has_landed()))
       and has_gained(@ledger, old @ledger, fates_by_rule(order, old @surface, old @ledger.in_cup()))
+  }
+
+  claim if old @falling.is_empty() {
+    identical(self, old self) and identical(floated, old floated) and identical(dived, old dived)
   }
 
   spec var landed: [Drop] = []

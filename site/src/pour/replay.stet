@@ -8,12 +8,12 @@ pub data Recording { start: Hand, hands: List<Hand> }
 pub Recording is Json
 
 // The cup that these movements make. An Attempt and a Replay are both proved to hold this one.
-spec fn cup_after(start: Hand, hands: [Hand]) -> Cup {
+pub spec fn cup_after(start: Hand, hands: [Hand]) -> Cup {
   if hands.is_empty() { return Cup(start.place()) }
   stepped(cup_after(start, hands[..hands.size - 1]), hands[hands.size - 1])
 }
 
-fn stepped(take cup: Cup, hand: Hand) -> Cup {
+pub fn stepped(take cup: Cup, hand: Hand) -> Cup {
   cup.step(hand)
   cup
 }
@@ -61,6 +61,8 @@ pub fn Replay.step(edit self) {
 
 // The cup that a recording ends with.
 pub fn Recording.outcome(self) -> Cup {
+  claim identical(result, cup_after(@start, @hands))
+
   var replay = Replay(self)
   while not replay.is_over() { replay.step() }
   replay.cup

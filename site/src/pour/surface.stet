@@ -17,7 +17,7 @@ const fleck_count = 1800
 const points = Lattice { side: 137 }
 
 // By this long after the last landing, the eddies are too weak to see.
-const settling_ticks = 60
+pub const settling_ticks = 60
 
 // `flecks` are the marks in the crema. They aren't milk, and only show how the surface moves.
 // `layers` has the foam's depth at each point of the lattice.
@@ -26,9 +26,10 @@ pub type Surface {
   pub readonly flecks: List<Speck>,
   layers: List<F32>,
   current: Current,
-  restless_ticks: Int = 0,
+  pub readonly restless_ticks: Int = 0,
 }
   claim @layers.size == points.size()
+  claim 0 <= @restless_ticks <= settling_ticks
 
 // The specks that met one fate during a tick, which act on the surface together.
 pub type Impact { count: F32 = 0, places: Vec2 = Vec2.zero(), drifts: Vec2 = Vec2.zero() }
@@ -76,6 +77,11 @@ pub fn Surface.depth_at(self, place: Vec2) -> Depth {
 
 pub fn Surface.step(edit self, floated: Impact, dived: Impact) {
   claim @foam.size == old @foam.size
+
+  // If nothing lands it settles, and after that nothing on it moves.
+  spec is_undisturbed = identical(floated, Impact()) and identical(dived, Impact())
+  claim if is_undisturbed { @restless_ticks == max(old @restless_ticks - 1, 0) }
+  claim if is_undisturbed and old @is_still() { identical(self, old self) }
 
   if floated.count + dived.count > 0 { @restless_ticks = settling_ticks }
   if @is_still() { return }
