@@ -8,6 +8,9 @@ import ./shelf_view { Shelf }
 import ./studio
 import ./tally { Tally }
 
+// Only a cup that has been served goes on the shelf.
+claim never uses shelf.add except [studio.run_tick]
+
 view Page() {
   <main
     class="dark"

@@ -14,6 +14,12 @@ pub type Choice = lesson(Lesson) | hers(id: Text)
 data Saved { number: Size, recording: Recording, portrait: Portrait }
 Saved is Json
 
+// Any pour at all reads back from its JSON as it was, with its number and its portrait.
+pub proof fn a_saved_pour_reads_back(number: Size, recording: Recording, picture: Portrait) {
+  spec pour = Saved { number, recording, portrait: picture }
+  claim json.try_decode<Saved>(json.encode(pour)) == pour
+}
+
 // A lesson has no portrait until it has been poured in the background.
 pub data Exhibit { key choice: Choice, title: Text, portrait: Portrait? }
 

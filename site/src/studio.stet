@@ -105,15 +105,23 @@ task play {
     ticks_due = min(ticks_due + seconds * pace * F64(ticks_per_second), most_ticks_due)
     if ticks_due < 1.0 { continue }
     while ticks_due >= 1.0 {
-      if session.step(@input.next_hand()) is some(recording) {
-        serve(recording, Portrait(session.cup().surface))
-      }
-
+      run_tick(edit session)
       ticks_due -= 1.0
     }
 
     report(session)
     draw(session)
+  }
+}
+
+fn run_tick(edit session: Practice) {
+  // A recording that's served goes on the shelf, once and unchanged.
+  claim after Practice.step returned some(served) { shelf.add(recording: served) called }
+  claim before shelf.add(kept, _) { last Practice.step returned some(served) and served == kept }
+  claim shelf.add.calls.size <= 1
+
+  if session.step(@input.next_hand()) is some(recording) {
+    serve(recording, Portrait(session.cup().surface))
   }
 }
 
