@@ -1,7 +1,7 @@
 import test_tabs { BrowserTab, css, open_blank_tab, open_tab, role, wait }
 import ./viewing {
   color_from_side, color_in, her_cup, her_figures, move_to, pour_low, is_crema, is_foam, is_steel,
-  look, open_page, pass_time, replay_cup, to_pixels,
+  look, open_page, pass_time, pour_and_serve, replay_cup, to_pixels,
 }
 
 with test_tabs
@@ -124,14 +124,6 @@ test "a browser without WebGPU is told so" {
   tab = open_tab("/")
   wait(100ms)
   expect tab.is_visible("This page needs a browser that has WebGPU.")
-}
-
-fn pour_and_serve(tab: BrowserTab, x: F64) {
-  pour_low(tab, x, 0.0, 1s)
-  tab.key_down("shift")
-  tab.pointer_up()
-  pass_time(tab, 2200ms)
-  tab.key_up("shift")
 }
 
 test "her pour goes on the shelf, outlasts a reload, and replays as the same cup" {

@@ -55,9 +55,29 @@ pub fn pour_low(tab: BrowserTab, x: F64, y: F64, time: Duration) {
   pass_time(tab, time)
 }
 
-// Her milk in the pitcher, below, on top and spilled, in tenths of a milliliter.
-pub fn her_figures(tab: BrowserTab) -> List<Int> {
-  tab.texts(css(".hers dd"))
+pub fn stop_pouring(tab: BrowserTab) {
+  tab.key_down("shift")
+  tab.pointer_up()
+}
+
+pub fn serve(tab: BrowserTab) {
+  stop_pouring(tab)
+  pass_time(tab, 2200ms)
+  tab.key_up("shift")
+}
+
+pub fn pour_and_serve(tab: BrowserTab, x: F64) {
+  pour_low(tab, x, 0.0, 1s)
+  serve(tab)
+}
+
+pub fn her_figures(tab: BrowserTab) -> List<Int> { figures_in(tab, ".hers") }
+
+pub fn replay_figures(tab: BrowserTab) -> List<Int> { figures_in(tab, ".replay") }
+
+// The milk in the pitcher, below, on top and spilled, in tenths of a milliliter.
+fn figures_in(tab: BrowserTab, station: Str) -> List<Int> {
+  tab.texts(css("{station} dd"))
     .map(text => text.replace(".", "").replace(" ml", "").to_int() else panic("not a figure"))
 }
 

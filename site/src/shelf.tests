@@ -1,0 +1,87 @@
+import test_tabs { BrowserTab, TestColor, css }
+import ./old_pours { OldPour }
+import ./viewing {
+  color_in, her_cup, her_figures, is_crema, is_foam, look, move_to, open_page, pass_time, pour_low,
+  replay_cup, replay_figures, serve,
+}
+
+with test_tabs
+
+// The colors along a slanting line from the saucer on the left to the far side of the cup.
+fn colors_across(tab: BrowserTab, cup: Str) -> List<TestColor> {
+  look(tab)
+  List.filled_by(14, k => color_in(tab, cup, -1.25 + F64(k) * 0.13, 0.34 - F64(k) * 0.03))
+}
+
+// Reloads the page, and plays her first pour for this long.
+fn replay_on_next_visit(tab: BrowserTab, time: Duration) {
+  tab.reload()
+  pass_time(tab, 200ms)
+  tab.click("Pour 1")
+  pass_time(tab, time)
+}
+
+test "a wiggle, a high stroke and a spill are saved, and replay as the same cup" {
+  set_time_limit(5m)
+  tab = open_page()
+  pour_low(tab, 0.0, 0.3, 600ms)
+  for swing in 1..=6 {
+    move_to(tab, if swing % 2 == 0 { 0.25 } else { -0.25 }, 0.3 - F64(swing) * 0.12)
+    pass_time(tab, 200ms)
+  }
+
+  tab.pointer_up()
+  for stride in 0..5 {
+    move_to(tab, 0.0, -0.5 + F64(stride) * 0.3)
+    pass_time(tab, 200ms)
+  }
+
+  pour_low(tab, -1.25, 0.3, 600ms)
+  serve(tab)
+  (figures, colors) = (her_figures(tab), colors_across(tab, her_cup))
+  expect figures.all(tenths => tenths > 40)
+  expect is_foam(colors[0]) and colors[4..].any(is_foam) and colors.any(is_crema)
+
+  replay_on_next_visit(tab, 6s)
+  expect replay_figures(tab) == figures
+  expect colors_across(tab, replay_cup) == colors
+}
+
+test "a cup that ran over until the pitcher was empty is saved, and replays with the same figures" {
+  set_time_limit(5m)
+  tab = open_page()
+  pour_low(tab, 0.0, 0.0, 13_500ms)
+  serve(tab)
+  figures = her_figures(tab)
+  expect figures[0] == 0 and figures[3] >= 300
+
+  replay_on_next_visit(tab, 16s)
+  expect replay_figures(tab) == figures
+}
+
+// A whole record, as the page saves it, with a blank portrait.
+fn record(number: Int, recording: Str) -> Text {
+  pixels = List.filled(96 * 96, "0").join(",")
+  "\{\"number\":{number},\"recording\":{recording},\"portrait\":\{\"pixels\":[{pixels}]}}"
+}
+
+test "pours that are already saved are listed newest first, and replay as they used to" {
+  set_time_limit(5m)
+  tab = open_page()
+  tab.store_file("pours/a", record(10, OldPour.wiggle.saved_text()).bytes)
+  tab.store_file("pours/b", record(2, OldPour.high_stroke.saved_text()).bytes)
+  tab.store_file("pours/c", record(9, OldPour.spill.saved_text()).bytes)
+  tab.reload()
+  pass_time(tab, 200ms)
+  expect tab.texts(css(".own")) == ["Pour 10", "Pour 9", "Pour 2"]
+  expect figures_of(tab, "Pour 10") == [1577, 21, 202, 0]
+  expect figures_of(tab, "Pour 2") == [1556, 83, 161, 0]
+  expect figures_of(tab, "Pour 9") == [1621, 20, 90, 69]
+}
+
+// The figures that a short pour on the shelf ends with.
+fn figures_of(tab: BrowserTab, title: Str) -> List<Int> {
+  tab.click(title)
+  pass_time(tab, 3s)
+  replay_figures(tab)
+}
