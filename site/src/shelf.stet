@@ -56,8 +56,15 @@ pub fn recording_of(choice: Choice) -> Recording? {
 }
 
 pub fn add(recording: Recording, picture: Portrait) {
-  number = (@saved.all.map((_, pour) => pour.number).max() else 0) + 1
+  number = next_number(@saved.all.map((_, pour) => pour.number))
   @saved.set("{uuid.v4(Random.bytes(16))}", Saved { number, recording, portrait: picture })
+}
+
+// A damaged pour may have a number that's too large to follow, and then it's passed over.
+fn next_number(taken: [Size]) -> Size {
+  claim never panics
+
+  taken.filter_map(number => Size.of(Int(number) + 1)).max() else 1
 }
 
 pub action throw_away(id: Text) {

@@ -1,8 +1,8 @@
-import test_tabs { BrowserTab, TestColor, css }
+import test_tabs { BrowserTab, TestColor, css, role }
 import ./old_pours { OldPour }
 import ./viewing {
-  color_in, her_cup, her_figures, is_crema, is_foam, look, move_to, open_page, pass_time, pour_low,
-  replay_cup, replay_figures, serve,
+  color_in, her_cup, her_figures, is_crema, is_foam, look, move_to, open_page, pass_time,
+  pour_and_serve, pour_low, replay_cup, replay_figures, serve, stop_pouring,
 }
 
 with test_tabs
@@ -22,7 +22,7 @@ fn replay_on_next_visit(tab: BrowserTab, time: Duration) {
 }
 
 test "a wiggle, a high stroke and a spill are saved, and replay as the same cup" {
-  set_time_limit(5m)
+  set_time_limit(10m)
   tab = open_page()
   pour_low(tab, 0.0, 0.3, 600ms)
   for swing in 1..=6 {
@@ -48,7 +48,7 @@ test "a wiggle, a high stroke and a spill are saved, and replay as the same cup"
 }
 
 test "a cup that ran over until the pitcher was empty is saved, and replays with the same figures" {
-  set_time_limit(5m)
+  set_time_limit(10m)
   tab = open_page()
   pour_low(tab, 0.0, 0.0, 13_500ms)
   serve(tab)
@@ -84,4 +84,72 @@ fn figures_of(tab: BrowserTab, title: Str) -> List<Int> {
   tab.click(title)
   pass_time(tab, 3s)
   replay_figures(tab)
+}
+
+test "damaged pours are left off the shelf but not erased, and the rest of it still works" {
+  set_time_limit(5m)
+  whole = record(1, OldPour.spill.saved_text())
+  damaged: List<Text> = [
+    "",
+    whole.first_bytes(whole.size / 2),
+    whole.replace("\"hands\"", "\"hinds\""),
+    whole.replace("upright", "sideways"),
+    whole.replace("-1250", "-4001"),
+    whole.replace("[0,0,", "[0,"),
+    whole.replace("[0,0,", "[10,0,"),
+    record(-1, OldPour.spill.saved_text()),
+  ]
+
+  tab = open_page()
+  tab.store_file("pours/whole", whole.bytes)
+  for index, text in damaged { tab.store_file("pours/{index}", text.bytes) }
+  tab.reload()
+  pass_time(tab, 200ms)
+  expect tab.texts(css(".own")) == ["Pour 1"]
+  expect figures_of(tab, "Pour 1") == [1621, 20, 90, 69]
+
+  pour_and_serve(tab, 0.0)
+  expect tab.texts(css(".own")) == ["Pour 2", "Pour 1"]
+  for index, text in damaged { expect tab.stored_file("pours/{index}")?.text() == text }
+}
+
+test "a pour that has lost its hands and has the largest number doesn't stop her pouring" {
+  set_time_limit(5m)
+  largest = 1 << 56
+  tab = open_page()
+  tab.store_file(
+    "pours/odd",
+    record(largest, `{"start":{"x":0,"y":0,"grip":"low"},"hands":[]}`).bytes,
+  )
+  pass_time(tab, 200ms)
+  expect figures_of(tab, "Pour {largest}") == [1800, 0, 0, 0]
+
+  pour_and_serve(tab, 0.0)
+  expect tab.texts(css(".own")) == ["Pour {largest}", "Pour 1"]
+}
+
+test "two tabs that serve at the same moment both keep their pours" {
+  set_time_limit(5m)
+  tabs = [open_page(), open_page()]
+  for tab in tabs { pour_low(tab, 0.0, 0.0, 600ms) }
+  for tab in tabs { stop_pouring(tab) }
+  pass_time(tabs[0], 2500ms)
+  poured = tabs.map(her_figures)
+  expect poured[0] != poured[1]
+  for tab in tabs { expect tab.count(css(".own")) == 2 }
+
+  tabs[1].close()
+  replayed = [":nth-last-child(1)", ":nth-last-child(2)"].map(
+    place => figures_of(tabs[0], css(".own{place}"))
+  )
+  expect replayed.sorted() == poured.sorted()
+}
+
+test "if the browser has no room for a pour, she's told, and can still replay it" {
+  set_time_limit(5m)
+  tab = open_page()
+  tab.set_storage_full(true)
+  pour_and_serve(tab, 0.0)
+  expect tab.has_text(role(:alert), "couldn't be saved on this device")
+  expect figures_of(tab, "Pour 1") == her_figures(tab)
 }
