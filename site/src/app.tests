@@ -108,6 +108,27 @@ test "she can pour with the keyboard alone" {
   expect her_figures(tab) == held_back
 }
 
+test "the milk stops when the pointer leaves her cup, or she leaves the window with Space held" {
+  set_time_limit(5m)
+  tab = open_page()
+  hint = css(".hers hgroup p")
+  pour_low(tab, 0.0, 0.0, 200ms)
+  tab.pointer_up()
+  tab.hover(css("h1"))
+  pass_time(tab, 300ms)
+  expect tab.texts(hint) == ["Pour again now, or wait to serve it."]
+
+  tab.focus(css(".hers .cup"))
+  tab.key_down("space")
+  pass_time(tab, 500ms)
+  expect tab.texts(hint) == ["Low, so it floats. Let go to lift the spout."]
+
+  tab.hide()
+  tab.show()
+  pass_time(tab, 300ms)
+  expect tab.texts(hint) == ["Pour again now, or wait to serve it."]
+}
+
 test "her cup outlasts the loss of the GPU" {
   set_time_limit(5m)
   tab = open_page()

@@ -44,6 +44,17 @@ pub fn Controls.set_key(edit self, key: Key, is_down: Bool) {
 
 // Call this once a tick. It's none if she isn't holding the pitcher.
 pub fn Controls.next_hand(edit self) -> Hand? {
+  claim (result is none) == (old @place is none)
+
+  // Shift always stops the milk. Otherwise the spout is low just while she holds it down.
+  claim if result is some(held) {
+    if @keys.has(:hold_back) {
+      held.grip == :upright
+    } else if @contact is not :undecided(_, _) {
+      (held.grip == :low) == (@contact == :pressing or @keys.has(:lower))
+    }
+  }
+
   place = @nudged(try @place)
   @place = place
   if @contact is :undecided(from, ticks) {

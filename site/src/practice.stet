@@ -78,6 +78,11 @@ pub fn Practice.step(edit self, held: Hand?) -> Recording? {
 
   claim if is_pressing { result is none }
 
+  // If she holds it upright or lets go of it, the stream dies away.
+  claim if held is none or held?.grip == :upright {
+    @cup().pitcher.flow < old @cup().pitcher.flow or @cup().pitcher.flow == 0
+  }
+
   // The replay keeps time with her.
   spec tick = if begins { 1 } else { old @replay.tick + 1 }
   claim @replay.recording == old @replay.recording

@@ -92,7 +92,7 @@ pub spec fn Cup.has_same_milk(self, other: Cup) -> Bool {
 }
 
 pub fn Cup.step(edit self, hand: Hand) {
-  // Milk that has been poured stays poured, and stays where it landed.
+  // Milk that has been poured stays poured, and what has floated, dived or spilled stays so.
   claim @ledger.in_pitcher <= old @ledger.in_pitcher
   claim @ledger.below >= old @ledger.below and @ledger.on_top >= old @ledger.on_top
   claim @ledger.spilled >= old @ledger.spilled
