@@ -26,12 +26,12 @@ pub fn place_of(index: Int) -> Vec2 {
 // Of the area that's white in either cup, the percentage that's white in both.
 pub fn Portrait.likeness(self, other: Portrait) -> Int {
   claim 0 <= result <= 100
-  claim if self == other { result == 100 }
+  claim (result == 100) == (self == other)
 
   var in_both = 0, in_either = 0
   for index, pixel in @pixels {
     invariant 0 <= in_both <= in_either
-    invariant if self == other { in_both == in_either }
+    invariant (in_both == in_either) == every k in 0..index { @pixels[k] == other.pixels[k] }
 
     in_both += min(pixel, other.pixels[index])
     in_either += max(pixel, other.pixels[index])
