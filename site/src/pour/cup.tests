@@ -1,4 +1,4 @@
-import shading { vec2 }
+import shading { direction, vec2 }
 import ./airtime
 import ./hand { Grip }
 
@@ -80,4 +80,18 @@ test "however wildly she pours, the foam stays in the cup" (moves: [(i8, i8, Gri
   var cup = poured(vec2(0, 0), :low, 22)
   for (x, y, grip) in moves { hold(edit cup, vec2(F32(x), F32(y)) / 100, grip, 3) }
   expect cup.surface.foam.all(white => white.at().length() < 0.99 and 1 <= white.elongation() < 4)
+}
+
+test "a long pour at the wall, flung to the ends of her reach and back, stays in the cup" {
+  set_time_limit(120s)
+  var cup = poured(vec2(0, 0.97), :low, 200)
+  for fling in 0..60 {
+    way = direction(F32(fling))
+    hold(edit cup, way * 6, if fling % 3 == 0 { :high } else { :low }, 1)
+    hold(edit cup, way * -0.97, :low, 9)
+  }
+
+  expect cup.ledger.on_top > 15_000 and cup.ledger.spilled > 1000
+  specks = cup.surface.foam + cup.surface.flecks
+  expect specks.all(one => one.at().length() < 0.99 and 1 <= one.elongation() < 4)
 }
