@@ -10,7 +10,6 @@ pub fn every_speck_lands(take cup: Cup, hands: [Hand; 8]) -> Bool {
   claim result
 
   next_number = cup.unpoured()
-  prove every drop in cup.falling { drop.number > next_number }
   for tick, hand in hands {
     invariant cup.unpoured() <= next_number
     invariant every drop in cup.falling { drop.number <= next_number or has_stayed_up(drop, tick) }
@@ -23,7 +22,7 @@ pub fn every_speck_lands(take cup: Cup, hands: [Hand; 8]) -> Bool {
 
 // The 0.99 leaves room for rounding.
 spec fn has_stayed_up(drop: Drop, ticks: Int) -> Bool {
-  ticks == 0 or (ticks <= 7 and 0 < ticks and drop.age >= 0.99 * F32(ticks))
+  ticks == 0 or (0 < ticks <= 7 and drop.age >= 0.99 * F32(ticks))
 }
 
 proof fn ages_by_a_tick(drop: Drop, ticks: Int) {
@@ -50,17 +49,5 @@ fn keep_falling(edit cup: Cup, hand: Hand, next_number: Int, ticks: Int) {
     ages_by_a_tick(drop, ticks)
   }
 
-  spec fallen = cup.falling.map(drop => drop.a_tick_later())
-  spec aloft = fallen.filter(drop => not drop.has_landed())
-  prove every drop in fallen {
-    drop.number <= next_number or drop.has_landed() or has_stayed_up(drop, ticks + 1)
-  }
-
-  prove every drop in aloft { drop.number <= next_number or has_stayed_up(drop, ticks + 1) }
   cup.step(hand)
-  prove every drop in cup.falling[..aloft.size] {
-    drop.number <= next_number or has_stayed_up(drop, ticks + 1)
-  }
-
-  prove every drop in cup.falling[aloft.size..] { drop.number <= next_number }
 }

@@ -183,16 +183,6 @@ proof fn sorted_out(drops: [Drop], aloft: [Drop], landed: [Drop]) {
   require aloft.all(drop => not drop.has_landed()) and landed.all(drop => drop.has_landed())
   claim is_permutation(aloft, drops.filter(drop => not drop.has_landed()))
   claim is_permutation(landed, drops.filter(drop => drop.has_landed()))
-
-  filter_all(aloft, drop => not drop.has_landed())
-  filter_none(landed, drop => not drop.has_landed())
-  filter_all(landed, drop => drop.has_landed())
-  filter_none(aloft, drop => drop.has_landed())
-  prove identical((aloft + landed).filter(drop => drop.has_landed()), landed)
-  prove identical((aloft + landed).filter(drop => not drop.has_landed()), aloft)
-
-  permutation_filter(aloft + landed, drops, drop => drop.has_landed())
-  permutation_filter(aloft + landed, drops, drop => not drop.has_landed())
 }
 
 fn Cup.pour(edit self) {
