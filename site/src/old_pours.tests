@@ -13,6 +13,7 @@ import ./pour/replay { Recording }
 pub table OldPour | specks: [Int; 4]          | fingerprint: u32 {
   wiggle          | [23_647, 320, 3033, 0]    | 3_147_337_465
   high_stroke     | [23_323, 1254, 2423, 0]   | 975_591_696
+  pause           | [23_830, 523, 2647, 0]    | 1_718_438_581
   spill           | [24_295, 311, 1357, 1037] | 1_525_252_493
   overflow        | [0, 20_166, 2334, 4500]   | 1_173_805_880
 }
@@ -33,6 +34,10 @@ fn OldPour.legs(self) -> List<Leg> {
       leg("low", 15, 150, -340),
     ]
     :high_stroke => [leg("low", 80, 0, -180), leg("high", 20, 0, -360), leg("high", 40, 0, 700)]
+    :pause => [
+      leg("low", 50, 0, 200), leg("upright", 8, 0, 200), leg("upright", 80, 1230, 60),
+      leg("low", 1, 0, -400), leg("low", 50, 0, -100),
+    ]
     :spill => [leg("low", 40, -600, 300), leg("low", 20, -1250, 300), leg("low", 20, -1250, 300)]
     :overflow => [leg("low", 30, 200, 0), leg("high", 1300, 200, 0), leg("low", 220, -100, -300)]
   }
