@@ -21,15 +21,50 @@ The shelf has four lessons (a heart, a tulip, a rosetta and a swan) and every cu
 
 ## Its rules
 
-These are proved:
+### No milk is made or lost
 
-- **No milk is made or lost.** What's in the pitcher, below the surface, on top and spilled always totals 180 ml. A speck in the air counts as the pitcher's until it lands. "On top" is exactly the number of specks on the surface, and "spilled" the number in the puddles. The four amounts still total 180.0 once they're rounded for the page. The cup never holds over 150 ml, and no milk goes back to the pitcher.
-- **Landing speed and the foam beneath decide whether a speck floats.** In a cup that has room, it floats if it lands no faster than 620 mm/s, plus 100 for each layer of foam up to two, and otherwise it dives. If it misses the cup, or the cup is full, it spills. Landing slower or on thicker foam never sinks a speck that would have floated. From the lowest spout every speck is slow enough to float, and from the highest none is. Measuring the foam under a speck is only tested.
-- **A replay gives the same cup.** Played to its end, an attempt's recording leaves every speck just where the attempt did. Saving a recording and reading it back are only tested. A recording holds the hand's movements, so if the physics is changed, old pours will replay differently.
+Proved:
+
+- What's in the pitcher, below the surface, on top and spilled always totals 180 ml. A speck in the air counts as the pitcher's until it lands. "On top" is exactly the number of specks on the surface, and "spilled" the number in the puddles.
+- The cup never holds over 150 ml, and milk that has floated, dived or spilled stays so.
+- Rounded for the page, the four figures still total 180.0, none is off by as much as 0.3 ml, and none runs backward. A place that has no milk shows 0.0, and the pitcher shows 0.0 only when it's empty. The other three are rounded down, and the remainder is shown in the pitcher, or as spilled once that's empty.
+
+Putting those figures on the page is only tested.
+
+### Landing speed and the foam beneath decide whether a speck floats
+
+Proved, of every tick of every cup:
+
+- Each speck in the air lands within eight ticks, whatever the hand does next.
+- In a cup that has room, it floats if it lands no faster than 620 mm/s, plus 100 for each layer of foam up to two, and otherwise it dives. If it misses the cup, or the cup is full, it spills. Landing slower or on thicker foam never sinks a speck that would have floated.
+- Its speed is that of a free fall from the spout's height, having left at no more than 300 mm/s. From a millimeter higher, the same speck lands faster. From 15 mm or lower every speck is slow enough to float, and from 35 mm or higher none is. From 20 to 29 mm, it dives through bare crema and floats on two layers of foam.
+- A low grip brings the spout down to 8 mm, and any other takes it up to 80. A tipped pitcher pours once it has reached the hand, for as long as it has milk, and an upright one stops. While the controls have Shift held, it's upright.
+
+Where a speck comes down, and measuring the foam there, are only tested. So is getting the pointer and keys from the browser.
+
+### A replay gives the same cup
+
+Proved:
+
+- Every attempt that's served hands over a recording. Played to its end, that leaves every speck just where it is in the cup on the counter, whatever is being poured beside it.
+- A served cup's milk, foam and puddles stay exactly as they are until the next press over the cup. It's never served while you're pouring low, and picking a replay doesn't touch it.
+- The replay starts over when you start, and moves one tick for each of yours.
+- Each served recording is given to the shelf, once and unchanged, and nothing else is. Any pour reads back from its JSON as it was.
+
+The proofs stop at the shelf, and compare pours within one version of the page. These are only tested:
+
+- A cup is served about two seconds after the milk stops.
+- The browser keeps a wiggle, a high stroke, a spill and an overflow through a reload, and keeps the pours of two tabs that serve at once. If it has no room, you're told, and can still replay the pour on that visit.
+- A pour that can't be read is left off the shelf, with no message, and isn't erased. Damage that leaves a valid pour isn't noticed.
+- Pours that are already saved replay as they did. A recording holds only the hand's movements, so a change to the physics would change them. site/src/old_pours.tests has five such pours, and fails if a speck of their foam ends up anywhere else.
+
+### The rest
+
+It's also proved that a likeness is from 0 to 100%, and is 100% just when the two cups' small pictures are the same.
 
 The proofs are about calls that return, and don't rule out a panic.
 
-These are only tested: that low milk bends earlier foam and high milk drags it, that wiggling makes leaves and the last stroke makes a heart, that foam stays inside the cup, the controls, the shelf and the hints. So is all that's drawn. site/src/app.tests reads the page's text, and looks in its pictures for the foam, crema, crockery, pitcher, stream, sunken milk, puddles, guide ring and side views. Those tests use a software GPU, and the page hasn't been tried on a real one.
+These are only tested: that low milk bends earlier foam and high milk drags it, that wiggling makes leaves and the last stroke makes a heart, the shapes of the tulip and the swan, that foam stays inside the cup, the rest of the controls and the shelf, and the hints. So is all that's drawn. site/src/app.tests reads the page's text, and looks in its pictures for the foam, crema, crockery, pitcher, stream, sunken milk, puddles, guide ring and side views. Those tests use a software GPU, and the page hasn't been tried on a real one.
 
 ## The code
 
