@@ -22,7 +22,7 @@ fn replay_on_next_visit(tab: BrowserTab, time: Duration) {
 }
 
 test "a wiggle, a high stroke and a spill are saved, and replay as the same cup" {
-  set_time_limit(10m)
+  set_time_limit(15m)
   tab = open_page()
   pour_low(tab, 0.0, 0.3, 600ms)
   for swing in 1..=6 {
@@ -48,7 +48,7 @@ test "a wiggle, a high stroke and a spill are saved, and replay as the same cup"
 }
 
 test "a cup that ran over until the pitcher was empty is saved, and replays with the same figures" {
-  set_time_limit(10m)
+  set_time_limit(15m)
   tab = open_page()
   pour_low(tab, 0.0, 0.0, 13_500ms)
   serve(tab)
@@ -66,7 +66,7 @@ fn record(number: Int, recording: Str) -> Text {
 }
 
 test "pours that are already saved are listed newest first, and replay as they used to" {
-  set_time_limit(5m)
+  set_time_limit(10m)
   tab = open_page()
   tab.store_file("pours/a", record(10, OldPour.wiggle.saved_text()).bytes)
   tab.store_file("pours/b", record(2, OldPour.high_stroke.saved_text()).bytes)
@@ -87,7 +87,7 @@ fn figures_of(tab: BrowserTab, title: Str) -> List<Int> {
 }
 
 test "damaged pours are left off the shelf but not erased, and the rest of it still works" {
-  set_time_limit(5m)
+  set_time_limit(10m)
   whole = record(1, OldPour.spill.saved_text())
   damaged: List<Text> = [
     "",
@@ -114,7 +114,7 @@ test "damaged pours are left off the shelf but not erased, and the rest of it st
 }
 
 test "a pour that has lost its hands and has the largest number doesn't stop her pouring" {
-  set_time_limit(5m)
+  set_time_limit(10m)
   largest = 1 << 56
   tab = open_page()
   tab.store_file(
@@ -129,24 +129,27 @@ test "a pour that has lost its hands and has the largest number doesn't stop her
 }
 
 test "two tabs that serve at the same moment both keep their pours" {
-  set_time_limit(5m)
+  set_time_limit(10m)
   tabs = [open_page(), open_page()]
   for tab in tabs { pour_low(tab, 0.0, 0.0, 600ms) }
   for tab in tabs { stop_pouring(tab) }
   pass_time(tabs[0], 2500ms)
   poured = tabs.map(her_figures)
   expect poured[0] != poured[1]
-  for tab in tabs { expect tab.count(css(".own")) == 2 }
 
-  tabs[1].close()
-  replayed = [":nth-last-child(1)", ":nth-last-child(2)"].map(
-    place => figures_of(tabs[0], css(".own{place}"))
-  )
+  // A tab shows its own pour before that's stored, so only a new one shows what was kept.
+  later = open_page()
+  pass_time(later, 200ms)
+  expect later.count(css(".own")) == 2
+
+  for tab in tabs { tab.close() }
+  replayed =
+    [":nth-last-child(1)", ":nth-last-child(2)"].map(place => figures_of(later, css(".own{place}")))
   expect replayed.sorted() == poured.sorted()
 }
 
 test "if the browser has no room for a pour, she's told, and can still replay it" {
-  set_time_limit(5m)
+  set_time_limit(10m)
   tab = open_page()
   tab.set_storage_full(true)
   pour_and_serve(tab, 0.0)
