@@ -6,6 +6,8 @@ Practice latte art without wasting milk. The pitcher holds 27,000 specks of foam
     stet test     # runs the tests, some of them in Chromium
     stet prove    # proves the claims
 
+On a busy machine, several Chromiums that start at once can fail a test with "waited 30000 ms for load". `STET_JOBS=2 stet test` runs fewer at a time.
+
 ## What you can do
 
 | To | Mouse | Finger | Keys, on your cup |
