@@ -253,3 +253,22 @@ test "on a phone, a resting finger pours low and a swipe pours high" {
   swiped = her_figures(tab)
   expect swiped[1] > pressed[1] + 40 and swiped[2] == pressed[2] and swiped[3] == 0
 }
+
+test "a second finger that touches the counter doesn't take the pitcher from the first" {
+  set_time_limit(5m)
+  tab = open_page()
+  canvas = role(:img, her_cup)
+  (x, y) = to_pixels(tab, her_cup, 0.0, 0.0)
+  (stray_x, stray_y) = to_pixels(tab, her_cup, 1.3, 1.0)
+  tab.finger_down(canvas, x, y)
+  wait(600ms)
+  tab.finger_down(canvas, stray_x, stray_y, finger: 2)
+  wait(600ms)
+  expect her_figures(tab)[3] == 0
+
+  tab.finger_up(finger: 2)
+  wait(300ms)
+  before = her_figures(tab)
+  wait(300ms)
+  expect her_figures(tab)[2] > before[2] + 30
+}
