@@ -115,8 +115,8 @@ view HerStation() {
       on.pointerdown={studio.press(event)}
       on.pointermove={studio.point(event)}
       on.pointerup={studio.release(event)}
-      on.pointercancel={studio.leave()}
-      on.pointerleave={studio.leave()}
+      on.pointercancel={studio.leave(event)}
+      on.pointerleave={studio.leave(event)}
       on.contextmenu.prevent={}
     ></canvas>
     <header>

@@ -19,23 +19,57 @@ pub table Key | browser_name: Str {
   hold_back   | "Shift"
 }
 
+pub type Device = mouse | pen | finger
+
+// `id` tells apart the pointers that are on the counter at once.
+pub data Pointer { id: Int, device: Device }
+
+pub type Gesture = moves(Vec2) | presses(Vec2) | lifts | leaves
+
 type Contact = hovering | pressing | stroking | undecided(from: Vec2, ticks: Int)
 
-// `place` is none while nothing points at the counter.
-pub type Controls { place: Vec2? = none, contact: Contact = :hovering, keys: Set<Key> = Set() }
+// `place` is none while nothing points at the counter. `pressed_by` is the pointer that's down.
+pub type Controls {
+  place: Vec2? = none,
+  contact: Contact = :hovering,
+  pressed_by: Pointer? = none,
+  keys: Set<Key> = Set(),
+}
+  claim (@pressed_by is none) == (@contact is :hovering)
 
 pub fn Controls.new() -> Controls { Controls {} }
 
-pub fn Controls.point(edit self, place: Vec2) { @place = place }
+pub fn Controls.follow(edit self, pointer: Pointer, gesture: Gesture) {
+  // While one pointer is down, no other can move the pitcher, lift it or put it down.
+  spec is_anothers = old @pressed_by is some(holder) and holder != pointer
+  claim if is_anothers { identical(self, old self) }
 
-pub fn Controls.press(edit self, place: Vec2, is_finger: Bool) {
-  @place = place
-  @contact = if is_finger { :undecided(place, 0) } else { :pressing }
+  // Nor does a finger that's left on the counter take it up afterward.
+  claim if old @pressed_by is none and pointer.device == :finger and gesture is not :presses(_) {
+    identical(self, old self)
+  }
+
+  // Otherwise a pointer has the pitcher from when it presses until it lets go.
+  claim if not is_anothers {
+    match gesture {
+      :presses(place) => @pressed_by == pointer and identical(@place, some(place))
+      :moves(place) => if old @pressed_by == pointer {
+        @pressed_by == pointer and identical(@place, some(place))
+      }
+      :lifts | :leaves => @pressed_by is none
+    }
+  }
+
+  match gesture {
+    :moves(place) => @place = place
+    :presses(place) => {
+      (@place, @pressed_by) = (place, pointer)
+      @contact = if pointer.device == :mouse { :pressing } else { :undecided(place, 0) }
+    }
+    :lifts if pointer.device == :mouse => (@contact, @pressed_by) = (:hovering, none)
+    :lifts | :leaves => (@place, @contact, @pressed_by) = (none, :hovering, none)
+  }
 }
-
-pub fn Controls.release(edit self) { @contact = :hovering }
-
-pub fn Controls.leave(edit self) { (@place, @contact) = (none, :hovering) }
 
 pub fn Controls.set_key(edit self, key: Key, is_down: Bool) {
   if is_down { _ = @keys.add(key) } else { _ = @keys.swap_remove(key) }

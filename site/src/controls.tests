@@ -1,3 +1,6 @@
+const mouse = Pointer { id: 1, device: :mouse }
+const finger = Pointer { id: 2, device: :finger }
+
 fn grip_after(edit controls: Controls, ticks: Int) -> Grip? {
   for _ in 1..ticks { _ = controls.next_hand() }
   controls.next_hand()?.grip
@@ -7,33 +10,33 @@ test "a mouse pours low while it's held, high over the cup, and not at all besid
   var controls = Controls()
   expect controls.next_hand() is none
 
-  controls.press(vec2(0.1, -0.2), false)
+  controls.follow(mouse, :presses(vec2(0.1, -0.2)))
   expect controls.next_hand() == Hand { x: 100, y: -200, grip: :low }
 
-  controls.release()
+  controls.follow(mouse, :lifts)
   expect grip_after(edit controls, 1) == :high
 
-  controls.point(vec2(0, 0.95))
+  controls.follow(mouse, :moves(vec2(0, 0.95)))
   expect grip_after(edit controls, 1) == :upright
 
-  controls.leave()
+  controls.follow(mouse, :leaves)
   expect controls.next_hand() is none
 }
 
 test "a finger that rests pours low, even once it moves" {
   var controls = Controls()
-  controls.press(vec2(0, 0), true)
+  controls.follow(finger, :presses(vec2(0, 0)))
   expect grip_after(edit controls, 10) == :upright
   expect grip_after(edit controls, 1) == :low
 
-  controls.point(vec2(0.4, 0))
+  controls.follow(finger, :moves(vec2(0.4, 0)))
   expect grip_after(edit controls, 1) == :low
 }
 
 test "a finger that strokes at once pours high, even once it rests" {
   var controls = Controls()
-  controls.press(vec2(0, 0), true)
-  controls.point(vec2(0, 0.1))
+  controls.follow(finger, :presses(vec2(0, 0)))
+  controls.follow(finger, :moves(vec2(0, 0.1)))
   expect grip_after(edit controls, 60) == :high
 }
 

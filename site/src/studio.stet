@@ -3,7 +3,7 @@ import browser
 import gpu
 import shading { Vec2, rgb, vec2 }
 import ./coach { Hint }
-import ./controls { Controls, Key }
+import ./controls { Controls, Device, Gesture, Key, Pointer }
 import ./draw/scene
 import ./draw/side_view
 import ./lessons { Lesson }
@@ -168,17 +168,20 @@ fn place_of(event: PointerEvent) -> Vec2 {
   camera.top_left + vec2(F32(event.x), F32(event.y)) / size * camera.size
 }
 
-pub fn point(event: PointerEvent) { @input.point(place_of(event)) }
+fn follow(event: PointerEvent, gesture: Gesture) {
+  device: Device = if event.touch { :finger } else if event.pen { :pen } else { :mouse }
+  @input.follow(Pointer { id: event.id, device }, gesture)
+}
+
+pub fn point(event: PointerEvent) { follow(event, :moves(place_of(event))) }
 
 pub fn press(event: PointerEvent) {
-  if event.button == 0 { @input.press(place_of(event), event.touch or event.pen) }
+  if event.button == 0 { follow(event, :presses(place_of(event))) }
 }
 
-pub fn release(event: PointerEvent) {
-  if event.touch or event.pen { @input.leave() } else { @input.release() }
-}
+pub fn release(event: PointerEvent) { follow(event, :lifts) }
 
-pub fn leave() { @input.leave() }
+pub fn leave(event: PointerEvent) { follow(event, :leaves) }
 
 pub fn set_key(event: KeyEvent, is_down: Bool) {
   key = Key.all.first_where(known => known.browser_name == event.key) else return
