@@ -60,6 +60,7 @@ pub fn Controls.follow(edit self, pointer: Pointer, gesture: Gesture) {
     }
   }
 
+  if not @listens_to(pointer, gesture) { return }
   match gesture {
     :moves(place) => @place = place
     :presses(place) => {
@@ -69,6 +70,11 @@ pub fn Controls.follow(edit self, pointer: Pointer, gesture: Gesture) {
     :lifts if pointer.device == :mouse => (@contact, @pressed_by) = (:hovering, none)
     :lifts | :leaves => (@place, @contact, @pressed_by) = (none, :hovering, none)
   }
+}
+
+fn Controls.listens_to(self, pointer: Pointer, gesture: Gesture) -> Bool {
+  if @pressed_by is some(holder) { return holder == pointer }
+  pointer.device != :finger or gesture is :presses(_)
 }
 
 pub fn Controls.set_key(edit self, key: Key, is_down: Bool) {
