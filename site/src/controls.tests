@@ -51,3 +51,12 @@ test "the arrows move the pitcher, Space lowers it, and Shift holds the milk bac
   controls.set_key(:hold_back, true)
   expect controls.next_hand() == Hand { x: 40, y: -20, grip: :upright }
 }
+
+test "a key that repeats doesn't bring back a pitcher that the mouse took away" {
+  var controls = Controls()
+  controls.follow(mouse, :moves(vec2(0.5, 0)))
+  controls.set_key(:lower, true)
+  controls.follow(mouse, :leaves)
+  controls.set_key(:lower, true)
+  expect controls.next_hand() is none
+}
