@@ -81,6 +81,7 @@ pub fn Controls.set_key(edit self, key: Key, is_down: Bool) {
   // A browser repeats a key that's held, and that's nothing that she did.
   claim if is_down and old @keys.has(key) { identical(self, old self) }
 
+  if is_down == @keys.has(key) { return }
   if is_down { _ = @keys.add(key) } else { _ = @keys.swap_remove(key) }
   if is_down and key != :hold_back and @place is none { @place = Vec2.zero() }
 }
