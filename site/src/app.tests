@@ -108,6 +108,24 @@ test "she can pour with the keyboard alone" {
   expect her_figures(tab) == held_back
 }
 
+test "after she strokes out of the cup with the keys, Space starts a fresh one" {
+  set_time_limit(5m)
+  tab = open_page()
+  tab.focus(css(".hers .cup"))
+  tab.key_down("space")
+  pass_time(tab, 500ms)
+  tab.key_up("space")
+  tab.key_down("down")
+  pass_time(tab, 1200ms)
+  tab.key_up("down")
+  pass_time(tab, 2s)
+  expect tab.has_text(css(".hers hgroup p"), "Press for a fresh cup.")
+
+  tab.key_down("space")
+  pass_time(tab, 500ms)
+  expect tab.has_text(css(".hers hgroup p"), "Low, so it floats.")
+}
+
 test "the milk stops when the pointer leaves her cup, or she leaves the window with Space held" {
   set_time_limit(5m)
   tab = open_page()
