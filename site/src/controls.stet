@@ -29,11 +29,13 @@ pub type Gesture = moves(Vec2) | presses(Vec2) | lifts | leaves
 type Contact = hovering | pressing | stroking | undecided(from: Vec2, ticks: Int)
 
 // `place` is none while nothing points at the counter. `pressed_by` is the pointer that's down.
+// `is_on_arrows` is true if an arrow has been pressed since a pointer last set the place.
 pub type Controls {
   place: Vec2? = none,
   contact: Contact = :hovering,
   pressed_by: Pointer? = none,
   keys: Set<Key> = Set(),
+  is_on_arrows: Bool = false,
 }
   claim (@pressed_by is none) == (@contact is :hovering)
 
@@ -61,6 +63,7 @@ pub fn Controls.follow(edit self, pointer: Pointer, gesture: Gesture) {
   }
 
   if not @listens_to(pointer, gesture) { return }
+  @is_on_arrows = false
   match gesture {
     :moves(place) => @place = place
     :presses(place) => {
@@ -77,13 +80,25 @@ fn Controls.listens_to(self, pointer: Pointer, gesture: Gesture) -> Bool {
   pointer.device != :finger or gesture is :presses(_)
 }
 
-pub fn Controls.set_key(edit self, key: Key, is_down: Bool) {
+pub fn Controls.set_key(edit self, key: Key, is_down: Bool, is_pouring: Bool) {
   // A browser repeats a key that's held, and that's nothing that she did.
   claim if is_down and old @keys.has(key) { identical(self, old self) }
+
+  // The keys have no cursor to show where they are, so between cups they always start over the cup.
+  spec takes_hold = is_down and not old @keys.has(key) and key != :hold_back
+  claim if takes_hold and not is_pouring and (old @place is none or old @is_on_arrows) {
+    @place is some(place) and place.length() < hand.pouring_radius
+  }
+
+  // The pitcher never jumps from under a pointer, or in the middle of a pour.
+  claim if old @place is not none and (is_pouring or not old @is_on_arrows) {
+    identical(@place, old @place)
+  }
 
   if is_down == @keys.has(key) { return }
   if is_down { _ = @keys.add(key) } else { _ = @keys.swap_remove(key) }
   if is_down and key != :hold_back and @place is none { @place = Vec2.zero() }
+  if is_down and key is :left | :right | :up | :down { @is_on_arrows = true }
 }
 
 // Call this once a tick. It's none if she isn't holding the pitcher.

@@ -42,21 +42,21 @@ test "a finger that strokes at once pours high, even once it rests" {
 
 test "the arrows move the pitcher, Space lowers it, and Shift holds the milk back" {
   var controls = Controls()
-  controls.set_key(:right, true)
-  controls.set_key(:up, true)
-  controls.set_key(:lower, true)
+  controls.set_key(:right, true, is_pouring: true)
+  controls.set_key(:up, true, is_pouring: true)
+  controls.set_key(:lower, true, is_pouring: true)
   expect controls.next_hand() == Hand { x: 20, y: -20, grip: :low }
 
-  controls.set_key(:up, false)
-  controls.set_key(:hold_back, true)
+  controls.set_key(:up, false, is_pouring: true)
+  controls.set_key(:hold_back, true, is_pouring: true)
   expect controls.next_hand() == Hand { x: 40, y: -20, grip: :upright }
 }
 
 test "a key that repeats doesn't bring back a pitcher that the mouse took away" {
   var controls = Controls()
   controls.follow(mouse, :moves(vec2(0.5, 0)))
-  controls.set_key(:lower, true)
+  controls.set_key(:lower, true, is_pouring: true)
   controls.follow(mouse, :leaves)
-  controls.set_key(:lower, true)
+  controls.set_key(:lower, true, is_pouring: true)
   expect controls.next_hand() is none
 }

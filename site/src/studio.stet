@@ -51,6 +51,7 @@ pub live likeness: Int? = match (@hint, @last_served, @exhibit?.portrait) {
 // Until she pours or picks something, the lessons play one after another.
 var is_touring = true
 var is_replay_over = false
+var is_pouring = false
 
 var canvases = Map<Picture, HTMLCanvasElement>()
 var input = Controls()
@@ -135,7 +136,8 @@ fn report(session: Practice) {
   @replay_tally = Tally.of(session.replay.cup.ledger)
   @hint = coach.hint(session)
   @is_replay_over = session.replay.is_over()
-  if session.is_pouring() { @is_touring = false }
+  @is_pouring = session.is_pouring()
+  if @is_pouring { @is_touring = false }
   @advice = match @chosen {
     _ if @is_replay_over => "It plays again as soon as you pour."
     :lesson(lesson) => lesson.advice_at(session.replay.tick)
@@ -186,7 +188,7 @@ pub fn leave(event: PointerEvent) { follow(event, :leaves) }
 pub fn set_key(event: KeyEvent, is_down: Bool) {
   key = Key.all.first_where(known => known.browser_name == event.key) else return
   if is_down { event.prevent_default() }
-  @input.set_key(key, is_down)
+  @input.set_key(key, is_down, @is_pouring)
 }
 
 // A key or a button that's let go in another window is never reported.
