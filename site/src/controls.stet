@@ -97,8 +97,15 @@ pub fn Controls.set_key(edit self, key: Key, is_down: Bool, is_pouring: Bool) {
 
   if is_down == @keys.has(key) { return }
   if is_down { _ = @keys.add(key) } else { _ = @keys.swap_remove(key) }
-  if is_down and key != :hold_back and @place is none { @place = Vec2.zero() }
-  if is_down and key is :left | :right | :up | :down { @is_on_arrows = true }
+  if not is_down or key == :hold_back { return }
+
+  is_put_aside = @is_on_arrows and not is_pouring and not @is_over_cup()
+  if @place is none or is_put_aside { @place = Vec2.zero() }
+  if key != :lower { @is_on_arrows = true }
+}
+
+fn Controls.is_over_cup(self) -> Bool {
+  @place is some(place) and place.length() < hand.pouring_radius
 }
 
 // Call this once a tick. It's none if she isn't holding the pitcher.
