@@ -147,6 +147,18 @@ test "the milk stops when the pointer leaves her cup, or she leaves the window w
   expect tab.texts(hint) == ["Pour again now, or wait to serve it."]
 }
 
+test "the milk stops when she tabs away from her cup" {
+  set_time_limit(5m)
+  tab = open_page()
+  tab.focus(css(".hers .cup"))
+  tab.key_down("space")
+  pass_time(tab, 400ms)
+  tab.key_up("space")
+  tab.press("tab")
+  pass_time(tab, 400ms)
+  expect tab.texts(css(".hers hgroup p")) == ["Pour again now, or wait to serve it."]
+}
+
 test "her cup outlasts the loss of the GPU" {
   set_time_limit(5m)
   tab = open_page()
