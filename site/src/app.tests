@@ -147,16 +147,36 @@ test "the milk stops when the pointer leaves her cup, or she leaves the window w
   expect tab.texts(hint) == ["Pour again now, or wait to serve it."]
 }
 
-test "the milk stops when she tabs away from her cup" {
+type Exit = tab | shift_tab | click | other_window
+
+test "however the keys leave her cup, and whichever she holds, the milk stops" {
   set_time_limit(5m)
   tab = open_page()
-  tab.focus(css(".hers .cup"))
-  tab.key_down("space")
-  pass_time(tab, 400ms)
-  tab.key_up("space")
-  tab.press("tab")
-  pass_time(tab, 400ms)
-  expect tab.texts(css(".hers hgroup p")) == ["Pour again now, or wait to serve it."]
+  hint = css(".hers hgroup p")
+  for exit in Exit.all {
+    for held in [[], ["space"], ["right"]] {
+      tab.focus(css(".hers .cup"))
+      tab.key_down("space")
+      pass_time(tab, 200ms)
+      tab.key_up("space")
+      for key in held { tab.key_down(key) }
+      expect not tab.has_text(hint, "Pour again now")
+
+      match exit {
+        :tab => tab.press("tab")
+        :shift_tab => tab.press("shift+tab")
+        :click => tab.click("Guide")
+        :other_window => {
+          tab.hide()
+          tab.show()
+        }
+      }
+
+      pass_time(tab, 300ms)
+      expect (exit, tab.texts(hint)) == (exit, ["Pour again now, or wait to serve it."])
+      for key in held { tab.key_up(key) }
+    }
+  }
 }
 
 test "her cup outlasts the loss of the GPU" {
