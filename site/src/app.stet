@@ -112,6 +112,7 @@ view HerStation() {
       tabindex="0"
       on.mount={studio.hang(:her_cup, element)}
       on.keydown={studio.set_key(event, true)}
+      on.blur={studio.lose_focus()}
       on.pointerdown={studio.press(event)}
       on.pointermove={studio.point(event)}
       on.pointerup={studio.release(event)}

@@ -104,6 +104,11 @@ pub fn Controls.set_key(edit self, key: Key, is_down: Bool, is_pouring: Bool) {
   if key != :lower { @is_on_arrows = true }
 }
 
+// The keys no longer reach her cup, so the pitcher is put down unless a pointer is holding it.
+pub fn Controls.lose_focus(edit self) {
+  if @pressed_by is none { @place = none }
+}
+
 fn Controls.is_over_cup(self) -> Bool {
   @place is some(place) and place.length() < hand.pouring_radius
 }

@@ -191,6 +191,8 @@ pub fn set_key(event: KeyEvent, is_down: Bool) {
   @input.set_key(key, is_down, @is_pouring)
 }
 
+pub fn lose_focus() { @input.lose_focus() }
+
 // A key or a button that's let go in another window is never reported.
 task let_go {
   loop {
