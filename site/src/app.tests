@@ -179,6 +179,27 @@ test "however the keys leave her cup, and whichever she holds, the milk stops" {
   }
 }
 
+test "Shift holds the milk back even if she pressed it in another window" {
+  set_time_limit(5m)
+  tab = open_page()
+  tab.key_down("shift")
+  tab.hide()
+  tab.show()
+  pour_low(tab, 0.0, 0.0, 400ms)
+  expect her_figures(tab)[0] == 1800
+
+  tab.pointer_up()
+  tab.hide()
+  tab.show()
+  tab.key_down("space")
+  pass_time(tab, 400ms)
+  expect her_figures(tab)[0] == 1800
+
+  tab.key_up("shift")
+  pass_time(tab, 400ms)
+  expect her_figures(tab)[0] < 1800
+}
+
 test "her cup outlasts the loss of the GPU" {
   set_time_limit(5m)
   tab = open_page()
