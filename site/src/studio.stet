@@ -172,6 +172,7 @@ fn place_of(event: PointerEvent) -> Vec2 {
 
 fn follow(event: PointerEvent, gesture: Gesture) {
   device: Device = if event.touch { :finger } else if event.pen { :pen } else { :mouse }
+  note_shift(event.shift)
   @input.follow(Pointer { id: event.id, device }, gesture)
 }
 
@@ -188,8 +189,12 @@ pub fn leave(event: PointerEvent) { follow(event, :leaves) }
 pub fn set_key(event: KeyEvent, is_down: Bool) {
   key = Key.all.first_where(known => known.browser_name == event.key) else return
   if is_down { event.prevent_default() }
+  if key != :hold_back { note_shift(event.shift) }
   @input.set_key(key, is_down, @is_pouring)
 }
+
+// Shift may have been pressed in another window, so each event is asked whether it's held.
+fn note_shift(is_held: Bool) { @input.set_key(:hold_back, is_held, @is_pouring) }
 
 pub fn lose_focus() { @input.lose_focus() }
 
