@@ -1,6 +1,7 @@
 // The page's state: it gathers input, steps the cups 60 times a second, and draws each frame.
 import browser
 import gpu
+import router
 import shading { Vec2, rgb, vec2 }
 import ./coach { Hint }
 import ./controls { Controls, Device, Gesture, Key, Pointer }
@@ -97,7 +98,11 @@ task play {
 
   var last_frame = await Window.next_frame(), ticks_due = 0.25
   loop {
-    now = await Window.next_frame()
+    now = await next_frame() else {
+      if not Window.is_visible() { finish(edit session) }
+      continue
+    }
+
     seconds = (now - replace(edit last_frame, now)) / 1000.0
     if @has_gpu != true { continue }
 
@@ -113,6 +118,30 @@ task play {
     report(session)
     draw(session)
   }
+}
+
+// It's none if no frame comes for half a second.
+fn next_frame() -> F64? {
+  await race(
+    () => some(await Window.next_frame()),
+    () => {
+      await sleep(500ms)
+      none
+    },
+  )
+}
+
+// A hidden tab gets no frames, and may be closed without warning. So her cup is served at once.
+fn finish(edit session: Practice) {
+  @input = Controls()
+  while session.is_pouring() { run_tick(edit session) }
+  report(session)
+}
+
+task guard_her_cup {
+  run while @is_pouring
+
+  await router.ask_before_leaving("Leave before your cup is served?")
 }
 
 fn run_tick(edit session: Practice) {
