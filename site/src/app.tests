@@ -261,6 +261,20 @@ test "a pour can be thrown away, and brought back" {
   expect tab.count(css(".shelf canvas")) == 5
 }
 
+test "a pour that's brought back doesn't share its title with one that she has poured since" {
+  set_time_limit(5m)
+  tab = open_page()
+  pour_and_serve(tab, 0.0)
+  tab.click("Pour 1")
+  tab.click("Throw away")
+  pour_and_serve(tab, 0.4)
+  tab.click("Undo")
+  expect tab.texts(css(".own")) == ["Pour 1 (2)", "Pour 1"]
+
+  tab.click("Pour 1 (2)")
+  expect tab.texts(css(".hers strong")) == ["100% like Pour 1 (2)."]
+}
+
 test "a ring on her cup marks where the replay is pouring, unless she turns it off" {
   set_time_limit(5m)
   tab = open_page()
