@@ -31,14 +31,28 @@ pub live lesson_exhibits = Lesson.all.map(lesson => {
 })
 
 // The newest comes first.
-pub live her_exhibits = @saved.all
-  .map((id, pour) => (id, pour.number, pour.portrait))
-  .sorted_by(((_, number, _)) => -number)
-  .map(((id, number, picture)) => Exhibit {
-    choice: :hers(id),
-    title: "Pour {number}",
-    portrait: picture,
-  })
+pub live her_exhibits = {
+  pours = @saved.all
+    .map((id, pour) => (id, pour.number, pour.portrait))
+    .sorted_by(((_, number, _)) => number)
+  titles = titles_for(pours.map(((_, number, _)) => number))
+  List
+    .filled_by(pours.size, k => {
+      Exhibit { choice: :hers(pours[k].0), title: titles[k], portrait: pours[k].2 }
+    })
+    .reversed()
+}
+
+fn titles_for(numbers: [Size]) -> List<Text> {
+  claim result.size == numbers.size
+
+  // She can tell any two pours apart by their titles.
+  claim every later in 0..result.size {
+    every earlier in 0..later { result[earlier] != result[later] }
+  }
+
+  numbers.map(number => "Pour {number}")
+}
 
 task pour_lessons {
   for lesson in Lesson.all {
