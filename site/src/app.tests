@@ -273,6 +273,9 @@ test "a pour that's brought back doesn't share its title with one that she has p
 
   tab.click("Pour 1 (2)")
   expect tab.texts(css(".hers strong")) == ["100% like Pour 1 (2)."]
+
+  tab.click("Throw away")
+  expect tab.is_visible("Pour 1 (2) is thrown away.")
 }
 
 test "a ring on her cup marks where the replay is pouring, unless she turns it off" {

@@ -34,7 +34,7 @@ pub live lesson_exhibits = Lesson.all.map(lesson => {
 pub live her_exhibits = {
   pours = @saved.all
     .map((id, pour) => (id, pour.number, pour.portrait))
-    .sorted_by(((_, number, _)) => number)
+    .sorted_by(((id, number, _)) => (number, id[..]))
   titles = titles_for(pours.map(((_, number, _)) => number))
   List
     .filled_by(pours.size, k => {
@@ -43,6 +43,7 @@ pub live her_exhibits = {
     .reversed()
 }
 
+// Two pours can have one number, if tabs served them at once or one was thrown away for a while.
 fn titles_for(numbers: [Size]) -> List<Text> {
   claim result.size == numbers.size
 
@@ -51,7 +52,27 @@ fn titles_for(numbers: [Size]) -> List<Text> {
     every earlier in 0..later { result[earlier] != result[later] }
   }
 
-  numbers.map(number => "Pour {number}")
+  var titles = List<Text>()
+  for index, number in numbers {
+    invariant titles.size == index
+    invariant every later in 0..titles.size {
+      every earlier in 0..later { titles[earlier] != titles[later] }
+    }
+
+    var title = "Pour {number}", namesakes = 1
+    while titles.has(title) {
+      namesakes += 1
+      title = "Pour {number} ({namesakes})"
+    }
+
+    titles.push(title)
+  }
+
+  titles
+}
+
+pub fn exhibit_of(choice: Choice) -> Exhibit? {
+  (@lesson_exhibits + @her_exhibits).first_where(shown => shown.choice == choice)
 }
 
 task pour_lessons {
@@ -71,7 +92,10 @@ pub fn recording_of(choice: Choice) -> Recording? {
 
 pub fn add(recording: Recording, picture: Portrait) {
   number = next_number(@saved.all.map((_, pour) => pour.number))
-  @saved.set("{uuid.v4(Random.bytes(16))}", Saved { number, recording, portrait: picture })
+
+  // These ids sort by time, which puts pours that share a number in order.
+  id = uuid.v7(Clock.now(), Random.bytes(16))
+  @saved.set("{id}", Saved { number, recording, portrait: picture })
 }
 
 // A damaged pour may have a number that's too large to follow, and then it's passed over.
@@ -85,8 +109,7 @@ pub action throw_away(id: Text) {
   overlap if running
 
   pour = copy (@saved.all.get(id) else return)
+  title = copy (exhibit_of(:hers(id)) else return).title
   @saved.remove(id)
-  if await toasts.show_with_button("Pour {pour.number} is thrown away.", "Undo") {
-    @saved.set(id, pour)
-  }
+  if await toasts.show_with_button("{title} is thrown away.", "Undo") { @saved.set(id, pour) }
 }

@@ -140,7 +140,8 @@ test "two tabs that serve at the same moment both keep their pours" {
   // A tab shows its own pour before that's stored, so only a new one shows what was kept.
   later = open_page()
   pass_time(later, 200ms)
-  expect later.count(css(".own")) == 2
+  titles = later.texts(css(".own"))
+  expect titles.size == 2 and titles[0] != titles[1]
 
   for tab in tabs { tab.close() }
   replayed =

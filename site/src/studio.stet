@@ -38,8 +38,7 @@ pub var is_slow = false
 pub var chosen = Choice.lesson(:heart)
 var cued: Recording? = none
 
-pub live exhibit =
-  (shelf.lesson_exhibits + shelf.her_exhibits).first_where(shown => shown.choice == @chosen)
+pub live exhibit = shelf.exhibit_of(@chosen)
 
 var last_served: Portrait? = none
 
