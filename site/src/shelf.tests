@@ -149,6 +149,21 @@ test "two tabs that serve at the same moment both keep their pours" {
   expect replayed.sorted() == poured.sorted()
 }
 
+test "if another tab throws away the pour that's being replayed, Play again still plays" {
+  set_time_limit(10m)
+  tab = open_page()
+  tab.store_file("pours/a", record(1, OldPour.spill.saved_text()).bytes)
+  pass_time(tab, 200ms)
+  expect figures_of(tab, "Pour 1") == [1621, 20, 90, 69]
+
+  tab.store_file("pours/a", none)
+  pass_time(tab, 200ms)
+  tab.click("Play again")
+  pass_time(tab, 200ms)
+  expect replay_figures(tab)[0] > 1750
+  expect tab.texts(css(".replay h2")) == ["Heart"]
+}
+
 test "if the browser has no room for a pour, she's told, and can still replay it" {
   set_time_limit(10m)
   tab = open_page()
