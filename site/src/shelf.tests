@@ -149,19 +149,30 @@ test "two tabs that serve at the same moment both keep their pours" {
   expect replayed.sorted() == poured.sorted()
 }
 
-test "if another tab throws away the pour that's being replayed, Play again still plays" {
+type Loss = thrown_away_here | thrown_away_elsewhere | damaged
+
+test "however the replayed pour leaves the shelf, a lesson takes its place" {
   set_time_limit(10m)
   tab = open_page()
-  tab.store_file("pours/a", record(1, OldPour.spill.saved_text()).bytes)
-  pass_time(tab, 200ms)
-  expect figures_of(tab, "Pour 1") == [1621, 20, 90, 69]
+  for loss in Loss.all {
+    key = "pours/{loss.name}"
+    tab.store_file(key, record(1, OldPour.spill.saved_text()).bytes)
+    pass_time(tab, 200ms)
+    expect figures_of(tab, "Pour 1") == [1621, 20, 90, 69]
 
-  tab.store_file("pours/a", none)
-  pass_time(tab, 200ms)
-  tab.click("Play again")
-  pass_time(tab, 200ms)
-  expect replay_figures(tab)[0] > 1750
-  expect tab.texts(css(".replay h2")) == ["Heart"]
+    match loss {
+      :thrown_away_here => tab.click("Throw away")
+      :thrown_away_elsewhere => tab.store_file(key, none)
+      :damaged => tab.store_file(key, "\{".bytes)
+    }
+
+    pass_time(tab, 200ms)
+    expect (loss, tab.texts(css(".replay h2"))) == (loss, ["Heart"])
+
+    tab.click("Play again")
+    pass_time(tab, 200ms)
+    expect replay_figures(tab)[0] > 1750
+  }
 }
 
 test "if the browser has no room for a pour, she's told, and can still replay it" {
