@@ -79,7 +79,7 @@ view ReplayStation() {
           class="ghost icon"
           aria-label="Throw away"
           data-tip="Throw away"
-          on.click={throw_away(id)}
+          on.click={shelf.throw_away(id)}
         >
           <Icon name={icons.trash}/>
         </button>
@@ -96,11 +96,6 @@ view ReplayStation() {
     <SideView picture={:replay_side} label="The replayed cup from the side"/>
     <Figures tally={studio.replay_tally}/>
   </section>
-}
-
-fn throw_away(id: Str) {
-  shelf.throw_away(id)
-  studio.choose(:lesson(:heart))
 }
 
 view HerStation() {

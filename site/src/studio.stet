@@ -69,6 +69,13 @@ pub fn choose(choice: Choice) {
 
 fn cue(choice: Choice) { (@chosen, @cued) = (choice, shelf.recording_of(choice)) }
 
+// The pour that's being replayed may be thrown away, in this tab or another.
+task replace_missing_pour {
+  run while @exhibit is none
+
+  choose(:lesson(:heart))
+}
+
 task tour {
   run while @is_touring and @is_replay_over
 
