@@ -74,6 +74,7 @@ test "pours that are already saved are listed newest first, and replay as they u
   tab.reload()
   pass_time(tab, 200ms)
   expect tab.texts(css(".own")) == ["Pour 10", "Pour 9", "Pour 2"]
+  expect tab.count(css(".shelf p")) == 0
   expect figures_of(tab, "Pour 10") == [1577, 21, 202, 0]
   expect figures_of(tab, "Pour 2") == [1556, 83, 161, 0]
   expect figures_of(tab, "Pour 9") == [1621, 20, 90, 69]
@@ -86,7 +87,7 @@ fn figures_of(tab: BrowserTab, title: Str) -> List<Int> {
   replay_figures(tab)
 }
 
-test "damaged pours are left off the shelf but not erased, and the rest of it still works" {
+test "damaged pours are reported and not erased, and the rest of the shelf still works" {
   set_time_limit(10m)
   whole = record(1, OldPour.spill.saved_text())
   damaged: List<Text> = [
@@ -106,6 +107,7 @@ test "damaged pours are left off the shelf but not erased, and the rest of it st
   tab.reload()
   pass_time(tab, 200ms)
   expect tab.texts(css(".own")) == ["Pour 1"]
+  expect tab.texts(css(".shelf p")) == ["8 saved pours can't be read."]
   expect figures_of(tab, "Pour 1") == [1621, 20, 90, 69]
 
   pour_and_serve(tab, 0.0)
