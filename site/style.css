@@ -78,6 +78,7 @@ main > .alert { position: fixed; inset: 45% 0 auto; width: fit-content; margin: 
 .shelf h2 { margin: 0 0.2rem; font: 600 0.65rem var(--font-sans); letter-spacing: 0.12em; text-transform: uppercase; color: #c4b2a0; writing-mode: vertical-rl; rotate: 180deg; }
 .shelf button + h2 { margin-left: 1.2rem; }
 .shelf p { flex: 0 0 16rem; margin: 0 0.5rem; font-size: 0.82rem; color: #c4b2a0; }
+.shelf p.problem { flex: 0 0 7rem; color: #f0917f; }
 .shelf button { --glaze: #43888c; display: grid; flex: none; justify-items: center; gap: 0.3rem; width: auto; padding: 0.55rem 0.7rem 0.15rem; border-radius: 0.7rem; font-size: 0.75rem; outline-offset: -2px; }
 .shelf button.own { --glaze: #b23d33; }
 .shelf button:hover { background: var(--panel); }

@@ -43,6 +43,15 @@ pub live her_exhibits = {
     .reversed()
 }
 
+// What she's told if the shelf lacks some of what's saved.
+pub live problem: Text? = if @saved.is_unavailable {
+  "This browser wouldn't open your saved pours."
+} else if @saved.unreadable.is_empty() {
+  none
+} else {
+  "{@saved.unreadable.size.with_noun("saved pour", "saved pours")} can't be read."
+}
+
 // Two pours can have one number, if tabs served them at once or one was thrown away for a while.
 fn titles_for(numbers: [Size]) -> List<Text> {
   claim result.size == numbers.size

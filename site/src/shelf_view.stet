@@ -9,10 +9,12 @@ pub view Shelf() {
     <h2>"Lessons"</h2>
     for exhibit in shelf.lesson_exhibits { <SmallCup exhibit={exhibit}/> }
     <h2>"Yours"</h2>
-    for exhibit in shelf.her_exhibits { <SmallCup exhibit={exhibit}/> }
-    if shelf.her_exhibits.is_empty() {
+    if shelf.problem is some(problem) {
+      <p class="problem">{problem}</p>
+    } else if shelf.her_exhibits.is_empty() {
       <p>"Every cup that you pour is kept here. Pick one to replay it beside your next."</p>
     }
+    for exhibit in shelf.her_exhibits { <SmallCup exhibit={exhibit}/> }
   </nav>
 }
 
