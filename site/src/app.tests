@@ -330,6 +330,8 @@ test "on a phone, a resting finger pours low and a swipe pours high" {
   (canvas, (x, y)) = (role(:img, her_cup), to_pixels(tab, her_cup, 0.0, -0.2))
   tab.finger_down(canvas, x, y)
   wait(1s)
+  expect tab.texts(css(".hers hgroup p")) == ["Low, so it floats. To pour high, lift and swipe."]
+
   tab.finger_up()
   wait(500ms)
   pressed = her_figures(tab)
