@@ -123,7 +123,8 @@ view HerStation() {
             <strong>"{percent}% like {model.title}."</strong>
             " Press for a fresh cup."
           } else {
-            {studio.hint.text}
+            <span class="for-mouse">{studio.hint.text}</span>
+            <span class="for-touch">{studio.hint.touch_text()}</span>
           }
         </p>
       </hgroup>

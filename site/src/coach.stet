@@ -13,6 +13,9 @@ pub table Hint | text: Str {
   paused       | "Pour again now, or wait to serve it."
 }
 
+// A finger that lets go stops the milk, where a mouse lifts the spout.
+pub fn Hint.touch_text(self) -> Str { @text }
+
 pub fn hint(session: Practice) -> Hint {
   if session.is_pouring() { hint_for(session.cup()) } else { :begin }
 }

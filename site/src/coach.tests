@@ -17,3 +17,18 @@ test "the hint follows what her milk is doing" {
   expect hint_after(edit session, Hand { x: 0, y: 0, grip: :low }, 640) == :full
   expect hint_after(edit session, Hand { x: 0, y: 0, grip: :low }, 150) == :empty
 }
+
+fn is_for_mouse_or_keys(text: Str) -> Bool {
+  ["let go", "click", "shift", "space", "arrow"].any(word => text.lower_ascii().contains(word))
+}
+
+test "no hint on a touch screen needs a mouse or keys" {
+  expect not is_for_mouse_or_keys(each(Hint.all).touch_text())
+}
+
+test "no lesson's advice needs a mouse or keys, since every screen shows it" {
+  lesson = each(Lesson.all)
+  for tick in 0..lesson.recording().hands.size {
+    expect not is_for_mouse_or_keys(lesson.advice_at(tick))
+  }
+}
