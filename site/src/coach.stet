@@ -14,7 +14,13 @@ pub table Hint | text: Str {
 }
 
 // A finger that lets go stops the milk, where a mouse lifts the spout.
-pub fn Hint.touch_text(self) -> Str { @text }
+pub fn Hint.touch_text(self) -> Str {
+  match self {
+    :floating => "Low, so it floats. To pour high, lift and swipe."
+    :empty => "The pitcher is empty. Lift to serve."
+    else => @text
+  }
+}
 
 pub fn hint(session: Practice) -> Hint {
   if session.is_pouring() { hint_for(session.cup()) } else { :begin }

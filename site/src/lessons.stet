@@ -32,7 +32,7 @@ fn move(
 const heart_moves: List<Move> = [
   move(:low, 130, 0, -0.18, "Hold the spout low, and the foam floats."),
   move(:low, 170, 0, -0.18, "Keep still. New foam pushes the old into a round."),
-  move(:high, 26, 0, -0.36, "Let go to lift. Now the milk dives."),
+  move(:high, 26, 0, -0.36, "Lift the spout. Now the milk dives."),
   move(:high, 70, 0, 0.8, "Stroke through, and it drags the foam to a point."),
 ]
 
