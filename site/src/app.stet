@@ -3,13 +3,15 @@ import browser
 import icons { Icon }
 import widgets/toasts
 import widgets/tooltips
+import ./practice { Practice }
 import ./shelf
 import ./shelf_view { Shelf }
 import ./studio
 import ./tally { Tally }
 
-// Only a cup that has been served goes on the shelf.
+// Only a cup that has been served goes on the shelf, and no cup is served anywhere else.
 claim never uses shelf.add except [studio.run_tick]
+claim never uses Practice.step except [studio.run_tick]
 
 view Page() {
   <main

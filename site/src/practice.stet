@@ -78,6 +78,13 @@ pub fn Practice.step(edit self, held: Hand?) -> Recording? {
 
   claim if is_pressing { result is none }
 
+  // Nor is it swapped or emptied while she pauses.
+  claim if old @is_pouring() and (held is none or held?.grip == :upright) {
+    any idle: Hand {
+      idle.grip == :upright and identical(@cup(), stepped(old @cup(), idle))
+    }
+  }
+
   // If she holds it upright or lets go of it, the stream dies away.
   claim if held is none or held?.grip == :upright {
     @cup().pitcher.flow < old @cup().pitcher.flow or @cup().pitcher.flow == 0

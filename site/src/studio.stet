@@ -100,7 +100,7 @@ task find_gpu {
 
 task play {
   var session = Practice(Lesson.heart.recording())
-  for _ in 0..head_start_ticks { _ = session.step(none) }
+  for _ in 0..head_start_ticks { run_tick(edit session) }
 
   var last_frame = await Window.next_frame(), ticks_due = 0.25
   loop {

@@ -30,12 +30,13 @@ pub data Pitcher {
 }
 
 pub fn Pitcher.follow(edit self, hand: Hand) {
-  claim if hand.grip == :low { @height < old @height or @height == lowest }
-  claim if hand.grip != :low { @height > old @height or @height == highest }
+  claim if hand.grip == :low { @height < old @height or @height == 8 }
+  claim if hand.grip != :low { @height > old @height or @height == 80 }
 
   // An upright pitcher's stream dies away, and a tipped one pours once it has reached the hand.
   claim if hand.grip == :upright { @flow < old @flow or @flow == 0 }
   claim if hand.grip != :upright and (old @flow > 0 or @velocity.length() <= 0.1) { @flow > 0 }
+  claim if hand.grip != :upright and old @aim == hand.place() { @flow > 0 }
 
   @velocity = (hand.place() - @aim) * responsiveness
   @aim += @velocity
