@@ -29,7 +29,7 @@ pub type Gesture = moves(Vec2) | presses(Vec2) | lifts | leaves
 type Contact = hovering | pressing | stroking | undecided(from: Vec2, ticks: Int)
 
 // `place` is none while nothing points at the counter. `pressed_by` is the pointer that's down.
-// `is_on_arrows` is true if an arrow has been pressed since a pointer last set the place.
+// `is_on_arrows` is true if an arrow has been pressed since a pointer was last heard.
 pub type Controls {
   place: Vec2? = none,
   contact: Contact = :hovering,

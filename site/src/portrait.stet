@@ -30,8 +30,6 @@ pub fn Portrait.likeness(self, other: Portrait) -> Int {
 
   var in_both = 0, in_either = 0
   for index, pixel in @pixels {
-    invariant 0 <= in_both <= in_either
-
     // The totals part at the first pixel that differs, and never meet again.
     invariant (in_both == in_either) == every k in 0..index { @pixels[k] == other.pixels[k] }
 

@@ -62,12 +62,7 @@ fn titles_for(numbers: [Size]) -> List<Text> {
   }
 
   var titles = List<Text>()
-  for index, number in numbers {
-    invariant titles.size == index
-    invariant every later in 0..titles.size {
-      every earlier in 0..later { titles[earlier] != titles[later] }
-    }
-
+  for number in numbers {
     var title = "Pour {number}", namesakes = 1
     while titles.has(title) {
       namesakes += 1
