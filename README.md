@@ -8,6 +8,13 @@ Practice latte art without wasting milk. The pitcher holds 27,000 specks of foam
 
 On a busy machine, several Chromiums that start at once can fail a test with "waited 30000 ms for load". `STET_JOBS=2 stet test` runs fewer at a time.
 
+## Questions for the owner
+
+- **Should the physics ever change?** A saved pour holds only the hand's movements, and doesn't say which physics made it, so any change alters every saved replay. Tests refuse such a change today. The alternative is to number the physics and keep each old one. That can wait, since a pour with no number would read as the first.
+- **Is a drip at the rim acceptable?** A stream starts a little before the pitcher reaches the hand. Coming back from rest to the cup's right edge, it spills up to six specks, which make a small puddle while Spilled shows 0.0. Waiting longer is a change to the physics.
+- **Should she be able to hold a middle height?** The spout only rests at 8 mm or 80 mm, so the foam beneath decides a speck's fate for just the few ticks in between. The alternative is a control for the height.
+- **Should a pour be checked for damage that leaves it valid?** One whose numbers have been altered replays as another cup, with no warning. The alternative is a checksum in each new pour.
+
 ## What you can do
 
 | To | Mouse | Finger | Keys, on your cup |
@@ -15,11 +22,13 @@ On a busy machine, several Chromiums that start at once can fail a test with "wa
 | Move the pitcher | Point | Drag | Arrows |
 | Start a cup, and pour low | Hold | Touch, and rest a moment | Hold Space |
 | Pour high | Let go | Swipe as you touch | Let go |
-| Stop the milk | Hold Shift, or let go and leave the cup | Lift | Hold Shift |
+| Stop the milk | Hold Shift, or let go and leave the cup | Lift | Hold Shift, or Tab away |
 
-For a heart, hold still for a few seconds, let go, and stroke down through the foam and out of the cup. For leaves, wiggle as you back up the screen. A cup is served about two seconds after the milk stops.
+For a heart, hold still for a few seconds, let go, and stroke down through the foam and out of the cup. For leaves, wiggle as you back up the screen. A cup is served about two seconds after the milk stops, or sooner if you switch tabs. Until then, the browser asks before you close or reload the page.
 
-The shelf has four lessons (a heart, a tulip, a rosetta and a swan) and every cup that you've poured, which your browser keeps. Pick any of them, and it replays in time with your next attempt. A ring on your cup marks where it's pouring, and afterward you're told how alike the two are. Slow halves the speed of both.
+The first pointer that presses has the pitcher until it lets go, and other fingers are ignored. Between cups, if the arrows have taken the pitcher off the cup, the next arrow or Space picks it up over the middle.
+
+The shelf has four lessons (a heart, a tulip, a rosetta and a swan) and every cup that you've poured, which your browser keeps. Pick any of them, and it replays in time with your next attempt. A ring on your cup marks where it's pouring, and afterward you're told how alike the two are. Slow halves the speed of both. If two pours get the same number, as they can from two tabs or an Undo, the later is shown as "Pour 3 (2)". If the pour that's being replayed is thrown away, the heart takes its place.
 
 ## Its rules
 
@@ -42,31 +51,33 @@ Proved, of every tick of every cup:
 - Its speed is that of a free fall from the spout's height, having left at no more than 300 mm/s. From a millimeter higher, the same speck lands faster. From 15 mm or lower every speck is slow enough to float, and from 35 mm or higher none is. From 20 to 29 mm, it dives through bare crema and floats on two layers of foam.
 - A low grip brings the spout down to 8 mm, and any other takes it up to 80. A tipped pitcher pours once it has reached the hand, for as long as it has milk, and an upright one stops. While the controls have Shift held, it's upright.
 
-Where a speck comes down, and measuring the foam there, are only tested. So is getting the pointer and keys from the browser.
+How the pitcher gets to the hand, where a speck comes down, and measuring the foam there, are only tested. So is getting the pointer and keys from the browser.
 
 ### A replay gives the same cup
 
 Proved:
 
 - Every attempt that's served hands over a recording. Played to its end, that leaves every speck just where it is in the cup on the counter, whatever is being poured beside it.
-- A served cup's milk, foam and puddles stay exactly as they are until the next press over the cup. It's never served while you're pouring low, and picking a replay doesn't touch it.
+- A served cup's milk, foam and puddles stay exactly as they are until the next press over the cup. A cup is never served while the controls have the spout low, or swapped for another while you pause, and picking a replay doesn't touch it.
 - The replay starts over when you start, and moves one tick for each of yours.
 - Each served recording is given to the shelf, once and unchanged, and nothing else is. Any pour reads back from its JSON as it was.
 
 The proofs stop at the shelf, and compare pours within one version of the page. These are only tested:
 
-- A cup is served about two seconds after the milk stops.
+- A cup is served about two seconds after the milk stops, or half a second after its tab is hidden. The browser asks before you leave one that isn't served. If you leave anyway, or the browser is killed, that cup is lost.
 - The browser keeps a wiggle, a high stroke, a spill and an overflow through a reload, and keeps the pours of two tabs that serve at once. If it has no room, you're told, and can still replay the pour on that visit.
-- A pour that can't be read is left off the shelf, with no message, and isn't erased. Damage that leaves a valid pour isn't noticed.
+- A pour that can't be read isn't erased, and the shelf says how many there are. Damage that leaves a valid pour isn't noticed.
 - Pours that are already saved replay as they did. A recording holds only the hand's movements, so a change to the physics would change them. site/src/old_pours.tests has five such pours, and fails if a speck of their foam ends up anywhere else.
 
 ### The rest
 
-It's also proved that a likeness is from 0 to 100%, and is 100% just when the two cups' small pictures are the same.
+It's also proved that a likeness is from 0 to 100%, and is 100% just when the two cups' small pictures are the same, and that the titles which are made for your pours all differ.
+
+Of the controls, it's proved that no other pointer disturbs the one that's down, and that a key's repeats change nothing. Between cups, keys start over the cup unless a pointer has placed the pitcher, and no key makes it jump during a pour or from under a pointer.
 
 The proofs are about calls that return, and don't rule out a panic.
 
-These are only tested: that low milk bends earlier foam and high milk drags it, that wiggling makes leaves and the last stroke makes a heart, the shapes of the tulip and the swan, that foam stays inside the cup, the rest of the controls and the shelf, and the hints. So is all that's drawn. site/src/app.tests reads the page's text, and looks in its pictures for the foam, crema, crockery, pitcher, stream, sunken milk, puddles, guide ring and side views. Those tests use a software GPU, and the page hasn't been tried on a real one.
+These are only tested: that low milk bends earlier foam and high milk drags it, that wiggling makes leaves and the last stroke makes a heart, the shapes of the tulip and the swan, that foam stays inside the cup, the rest of the controls and the shelf, and the hints. So is all that's drawn. site/src/app.tests reads the page's text, and looks in its pictures for the foam, crema, crockery, pitcher, stream, sunken milk, puddles, guide ring and side views. Those tests use a software GPU, and the page hasn't been tried on a real one. The shelf also says if the browser refuses to open your saved pours, which has only been tried by hand.
 
 ## The code
 
