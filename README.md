@@ -8,13 +8,6 @@ Practice latte art without wasting milk. The pitcher holds 27,000 specks of foam
 
 On a busy machine, several Chromiums that start at once can fail a test with "waited 30000 ms for load". `STET_JOBS=2 stet test` runs fewer at a time.
 
-## Questions for the owner
-
-- **Should the physics ever change?** A saved pour holds only the hand's movements, and doesn't say which physics made it, so any change alters every saved replay. Tests refuse such a change today. The alternative is to number the physics and keep each old one. That can wait, since a pour with no number would read as the first.
-- **Is a drip at the rim acceptable?** A stream starts a little before the pitcher reaches the hand. Coming back from rest to the cup's right edge, it spills up to six specks, which make a small puddle while Spilled shows 0.0. Waiting longer is a change to the physics.
-- **Should she be able to hold a middle height?** The spout only rests at 8 mm or 80 mm, so the foam beneath decides a speck's fate for just the few ticks in between. The alternative is a control for the height.
-- **Should a pour be checked for damage that leaves it valid?** One whose numbers have been altered replays as another cup, with no warning. The alternative is a checksum in each new pour.
-
 ## What you can do
 
 | To | Mouse | Finger | Keys, on your cup |
@@ -28,7 +21,47 @@ For a heart, hold still for a few seconds, let go, and stroke down through the f
 
 The first pointer that presses has the pitcher until it lets go, and other fingers are ignored. Between cups, if the arrows have taken the pitcher off the cup, the next arrow or Space picks it up over the middle.
 
-The shelf has four lessons (a heart, a tulip, a rosetta and a swan) and every cup that you've poured, which your browser keeps. Pick any of them, and it replays in time with your next attempt. A ring on your cup marks where it's pouring, and afterward you're told how alike the two are. Slow halves the speed of both. If two pours get the same number, as they can from two tabs or an Undo, the later is shown as "Pour 3 (2)". If the pour that's being replayed is thrown away, the heart takes its place.
+The shelf has four lessons (a heart, a tulip, a rosetta and a swan) and every cup that you've poured, which your browser keeps. Pick any of them, and it replays in time with your next attempt. A ring on your cup marks where it's pouring, and afterward your cup gets a card that judges it against that pour. Slow halves the speed of both. If two pours get the same number, as they can from two tabs or an Undo, the later is shown as "Pour 3 (2)". If the pour that's being replayed is thrown away, the heart takes its place.
+
+## The card
+
+A served cup gets seven checks against the *model*, which is the pour that's being replayed. The cup is 80 mm across, and a figure just on its limit passes.
+
+| Check | It passes with |
+|-|-|
+| Spill | At most 0.5 ml |
+| Rounds | As many as the model's. A round is an unbroken low hold of at least a quarter second |
+| Foam | Milk on top within 15% of the model's |
+| Wiggle | Turns within two of the model's, or within a quarter if that's more. A turn is a sideways reversal in a low hold, with at least 4 mm of travel before and after |
+| Stroke | At least three quarters of the model's length, and within 20° of its direction. It's the straight line from the first to the last place where you pour high after your last low hold. Under 4 mm is no stroke |
+| Place | The middle of the foam within 3 mm of the model's |
+| Balance | The percentage of foam to the left of the stroke's line within 10 points of the model's |
+
+If the model has no stroke, Stroke and Balance pass, and if it has no foam, Foam, Place and Balance do. If only your cup lacks one, those checks fail.
+
+The card leads with the score, and one sentence on the first check that failed, which stays during your next pour. Picking another replay judges the cup on the counter afresh. Point at, tap or focus Wiggle, Stroke, Place or Balance to see what was measured, drawn on your cup for both pours. The card never covers a pattern or moves a cup.
+
+Where the ticket left a choice:
+
+- Holds, turns and strokes are measured at your hand, which the pitcher trails a little. Time is the pour's own, so a round takes half a second with Slow on.
+- A low hold that's too short to be a round can still have turns, and the stroke only starts after it.
+- You only pour high while milk leaves the spout, so an empty pitcher makes no stroke.
+- Left is the screen's left, whichever way the stroke runs, and for a level stroke it's the side below. If the two lines are within 20° of each other but slope opposite ways from level, yours takes the same side as the model's.
+
+## Progress
+
+A pour counts for the lesson that was replaying when it was served, with the score that it got then, and the shelf shows both. One that's served beside your own pour, or was saved before there were cards, counts for none. Pours that are thrown away or can't be read don't count.
+
+Each lesson shows its best score, and while it's picked, your last ten scores, oldest first. It's Learned if any three of its pours in a row score 7. A pour is marked as slow if Slow was on at any moment from its first press until it was served. That one is skipped in looking for the three, and still counts for the best and the last ten.
+
+Pours count in the order that they were served, in whichever tab, and Undo puts one back in its place.
+
+## Limits
+
+- **The physics can't change.** A saved pour holds only the hand's movements, and must always replay as it did. Tests refuse a change that would alter one.
+- **The pitcher can drip at the rim.** Coming back from rest to the cup's right edge, it spills up to six specks, which make a small puddle while Spilled shows 0.0.
+- **The spout rests at only two heights,** 8 mm and 80 mm. So the foam beneath decides a speck's fate for just the few ticks in between.
+- **A saved pour has no checksum.** One whose numbers have been altered, and are still valid, replays as another cup or counts with another score, with no warning.
 
 ## Its rules
 
