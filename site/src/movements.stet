@@ -1,0 +1,100 @@
+// What a trainer sees her hand do in a pour: its rounds, its turns and its last stroke.
+//
+// Lengths are in a Hand's whole thousandths of the cup's radius, so a limit can be met exactly.
+import shading { Vec2 }
+import ./pour/hand { Hand, Offset, ticks_per_second }
+import ./pour/ledger
+import ./pour/pitcher { Pitcher }
+import ./pour/replay { Recording }
+
+// The cup is 80 mm across.
+pub const per_mm = 25
+
+const shortest_round = ticks_per_second / 4
+const shortest_swing = 4 * per_mm
+const shortest_stroke = 4 * per_mm
+
+pub data Point { x: Offset, y: Offset }
+
+// The way from one point to another, with y running down the screen.
+pub data Way { x: Int, y: Int }
+
+pub data Stroke { from: Point, to: Point } where from != to
+
+// A hold has the hand's place at each of its ticks.
+pub data Movements { low_holds: List<List<Point>>, turns: List<Point>, stroke: Stroke? }
+
+pub fn Point.near(place: Vec2) -> Point { point_of(Hand.at(place, :upright)) }
+
+fn point_of(held: Hand) -> Point { Point { x: held.x, y: held.y } }
+
+pub fn Point.way_to(self, other: Point) -> Way { Way { x: other.x - @x, y: other.y - @y } }
+
+pub fn Way.dot(self, other: Way) -> Int { @x * other.x + @y * other.y }
+
+pub fn Way.cross(self, other: Way) -> Int { @x * other.y - @y * other.x }
+
+pub fn Way.length_squared(self) -> Int { @dot(self) }
+
+pub fn Stroke.way(self) -> Way { @from.way_to(@to) }
+
+pub fn Movements.of(recording: Recording) -> Movements {
+  low_holds = low_holds_in(recording.hands)
+  Movements { low_holds, turns: low_holds.flat_map(turns_in), stroke: stroke_in(recording) }
+}
+
+pub fn Movements.rounds(self) -> Int { @low_holds.count(hold => hold.size >= shortest_round) }
+
+fn low_holds_in(hands: [Hand]) -> List<List<Point>> {
+  var holds = List<List<Point>>(), was_low = false
+  for held in hands {
+    is_low = held.grip == :low
+    if is_low and not was_low { holds.push([]) }
+    if is_low { holds[holds.size - 1].push(point_of(held)) }
+    was_low = is_low
+  }
+
+  holds
+}
+
+type Swing = none_yet | leftward | rightward
+
+// A swing ends at its farthest point, once the hand has come far enough back from there.
+fn turns_in(hold: [Point]) -> List<Point> {
+  start = hold.first() else return []
+  var turns = List<Point>(), swing = Swing.none_yet, leftmost = start, rightmost = start
+  for at in hold {
+    if at.x < leftmost.x { leftmost = at }
+    if at.x > rightmost.x { rightmost = at }
+
+    if swing != :rightward and at.x - leftmost.x >= shortest_swing {
+      if swing == :leftward { turns.push(leftmost) }
+      (swing, rightmost) = (:rightward, at)
+    } else if swing != :leftward and rightmost.x - at.x >= shortest_swing {
+      if swing == :rightward { turns.push(rightmost) }
+      (swing, leftmost) = (:leftward, at)
+    }
+  }
+
+  turns
+}
+
+// A pitcher that's empty, or whose stream is still waiting to start, pours nothing however it's
+// held. So this follows the pitcher too.
+fn stroke_in(recording: Recording) -> Stroke? {
+  var jug = Pitcher { aim: recording.start.place() }, poured = 0
+  var first: Point? = none, last: Point? = none
+  for held in recording.hands {
+    jug.follow(held)
+    if held.grip == :low { first = none }
+    if held.grip == :high and jug.flow > 0 and poured < ledger.all_milk {
+      (first, last) = (first else point_of(held), point_of(held))
+    }
+
+    poured += jug.flow
+  }
+
+  (from, to) = (try first, try last)
+  if from.way_to(to).length_squared() < shortest_stroke * shortest_stroke { return none }
+  Stroke { from, to }
+}
