@@ -53,6 +53,8 @@ fn foam_at(places: [Vec2], stroke: Stroke?) -> Foam? {
 
 // The way from a stroke's line toward the left of the screen, or down it if the line is level.
 pub fn leftward_of(stroke: Stroke) -> Way {
+  claim result.dot(stroke.way()) == 0 and (result.x < 0 or (result.x == 0 and result.y > 0))
+
   Way { x, y } = stroke.way()
   if y > 0 or (y == 0 and x > 0) { Way { x: -y, y: x } } else { Way { x: y, y: -x } }
 }
