@@ -94,13 +94,16 @@ pub fn Card.model_split(self) -> Split? { split_of(@model) }
 // stroke that's nearly the model's.
 pub fn Card.her_split(self) -> Split? {
   hers = try split_of(@hers)
-  rightward = Way { x: -hers.leftward.x, y: -hers.leftward.y }
+  rightward = hers.leftward.reversed()
   if @model_split() is some(model) and is_aligned(rightward, model.leftward) {
     return Split { ..hers, leftward: rightward, on_left: hers.specks - hers.on_left }
   }
 
   hers
 }
+
+// It's rounded to the nearest.
+pub fn Split.percent_on_left(self) -> Int { (@on_left * 200 + @specks) / (2 * @specks) }
 
 // This is positive if more of its foam is on the left than of the other's.
 pub fn Split.lead_over(self, other: Split) -> Int {

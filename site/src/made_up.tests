@@ -26,7 +26,7 @@ pub fn pour(
       Foam { specks, middle: Point { x: at.0, y: at.1 }, on_left: on_left else (specks / 2) }
     },
     spilled,
-    widest_puddle: none,
+    widest_puddle: if spilled == 0 { none } else { Point { x: 1140, y: 0 } },
     is_full: false,
   }
 }

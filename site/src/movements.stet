@@ -30,6 +30,8 @@ fn point_of(held: Hand) -> Point { Point { x: held.x, y: held.y } }
 
 pub fn Point.way_to(self, other: Point) -> Way { Way { x: other.x - @x, y: other.y - @y } }
 
+pub fn Way.reversed(self) -> Way { Way { x: -@x, y: -@y } }
+
 pub fn Way.dot(self, other: Way) -> Int { @x * other.x + @y * other.y }
 
 pub fn Way.cross(self, other: Way) -> Int { @x * other.y - @y * other.x }

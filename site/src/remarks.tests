@@ -1,0 +1,110 @@
+import ./lessons { Lesson }
+import ./made_up { pour }
+import ./old_pours { OldPour }
+import ./pour/replay { Recording }
+import ./ticket_pours { blob, hasty_heart, heart_to_the_right, lopsided_heart }
+
+fn beside(lesson: Lesson, hers: Recording) -> Card {
+  Card { hers: Measures.of(hers), model: Measures.of(lesson.recording()) }
+}
+
+fn figures(judged: Card, check: Check) -> List<Text> {
+  remark = on(judged, check)
+  [remark.hers, remark.model, remark.gap else ""]
+}
+
+fn told(hers: Measures, model: Measures = pour()) -> Text { sentence(Card { hers, model }) }
+
+test "a blob is told to stroke" {
+  judged = beside(:heart, blob())
+  expect sentence(judged) == "Lift the spout and stroke down through the foam."
+  expect figures(judged, :stroke) == ["no stroke", "39 mm ↓", ""]
+  expect figures(judged, :balance) == ["no stroke", "50% left", ""]
+}
+
+test "a heart that's too far right is told to pour further left" {
+  judged = beside(:heart, heart_to_the_right())
+  expect sentence(judged) == "Pour further left, to put your foam where the model's is."
+  expect figures(judged, :place) == ["→4.6 ↓6.6 mm", "→0.0 ↓6.8 mm", "4.6 mm off"]
+}
+
+test "a hasty heart is told to pour low for longer" {
+  judged = beside(:heart, hasty_heart())
+  expect sentence(judged) == "Pour low for longer, to float more foam."
+  expect figures(judged, :foam) == ["32.9 ml", "68.9 ml", ""]
+}
+
+test "a lopsided heart is told to stroke further left" {
+  judged = beside(:heart, lopsided_heart())
+  expect sentence(judged)
+    == "Stroke further to the left of the screen, to split the foam as the model does."
+  expect figures(judged, :balance) == ["64% left", "50% left", ""]
+  expect figures(judged, :stroke) == ["46 mm ↓", "39 mm ↓", "0° off"]
+}
+
+test "a heart beside Tulip is told to pour more rounds" {
+  judged = beside(:tulip, Lesson.heart.recording())
+  expect sentence(judged) == "Pour 3 more rounds, each in a low hold of its own."
+  expect figures(judged, :rounds) == ["1", "4", ""]
+}
+
+test "a miss and an overflow are told different things" {
+  set_time_limit(120s)
+  expect told(Measures.of(OldPour.spill.recording()))
+    == "Keep the stream further right, inside the rim."
+  expect told(Measures.of(OldPour.overflow.recording()))
+    == "Stop the milk sooner, before the cup runs over."
+}
+
+test "too much and too little are told opposite things" {
+  expect told(pour()) == "Every check passes, so pour your next the same way."
+  expect told(pour(rounds: 2)) == "Pour 1 round fewer, by lowering the spout less often."
+  expect told(pour(specks: 2000)) == "Pour low for less time, to float less foam."
+  expect told(pour(turns: 3)).starts_with("Wiggle less")
+  expect told(pour(), pour(turns: 3)).starts_with("Wiggle more")
+  expect told(pour(at: (-100, 0))).starts_with("Pour further right,")
+  expect told(pour(at: (10, 100))).starts_with("Pour further up,")
+  expect told(pour(at: (100, -100))).starts_with("Pour further down and left,")
+}
+
+test "a stroke's direction is mended before its length" {
+  expect told(pour(stroke: (0, 200))) == "Make your stroke longer, by carrying it further down."
+  expect told(pour(stroke: (100, 200))) == "Aim the end of your stroke further left."
+  expect told(pour(stroke: (-100, 200))) == "Aim the end of your stroke further right."
+  expect told(pour(stroke: (0, -200))) == "Turn your stroke, so that it runs down."
+  expect told(pour(), pour(stroke: (300, 280)))
+    == "Aim the end of your stroke further up and right."
+}
+
+test "Balance sends the stroke toward the side that has too much, whichever way it runs" {
+  (way, toward_left, toward_right) = each(
+    ((0, 900), "to the left of", "to the right of"),
+    ((0, -900), "to the left of", "to the right of"),
+    ((300, 280), "to the left of", "to the right of"),
+    ((900, 10), "down", "up"),
+    ((900, -10), "up", "down"),
+  )
+
+  model = pour(stroke: way)
+  expect told(pour(stroke: way, on_left: 800), model)
+    .starts_with("Stroke further {toward_left} the")
+  expect told(pour(stroke: way, on_left: 200), model)
+    .starts_with("Stroke further {toward_right} the")
+}
+
+test "a figure that only just fails doesn't look as if it were on its limit" {
+  on_limit = Card { hers: pour(spilled: 75, stroke: (363, 1000), at: (75, 0)), model: pour() }
+  over = Card { hers: pour(spilled: 76, stroke: (364, 1000), at: (76, 0)), model: pour() }
+  expect [on_limit, over].map(it => on(it, :spill).hers) == ["0.5 ml", ">0.5 ml"]
+  expect [on_limit, over].map(it => on(it, :place).gap) == [some("3.0 mm off"), some(">3.0 mm off")]
+  expect [on_limit, over].map(it => on(it, :stroke).gap) == [some("20° off"), some(">20° off")]
+}
+
+test "there's a sentence and every figure, whatever either pour lacks" {
+  hers = pour(specks: each(0, 1000), stroke: each(none, some((0, 900))), on_left: 0)
+  model = pour(specks: each(0, 1000), stroke: each(none, some((0, 900))), at: (each(0, 90), 0))
+  expect told(hers, model).ends_with(".")
+  for check in Check.all {
+    expect figures(Card { hers, model }, check)[..2].all(text => not text.is_empty())
+  }
+}
