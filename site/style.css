@@ -33,7 +33,7 @@ main > .alert { position: fixed; inset: 45% 0 auto; width: fit-content; margin: 
 /* A station is one cup, with its figures under it. */
 .station {
   display: grid;
-  grid-template: "title" auto "view" minmax(0, 1fr) "figures" auto / minmax(0, 1fr);
+  grid-template: "title title" auto "side view" minmax(0, 1fr) "figures figures" auto / auto minmax(0, 1fr);
   overflow: hidden;
   container-type: size;
   border-radius: 0.8rem;
@@ -49,16 +49,8 @@ main > .alert { position: fixed; inset: 45% 0 auto; width: fit-content; margin: 
 .cup { grid-area: view; width: 100%; height: 100%; }
 .hers .cup { cursor: crosshair; touch-action: none; outline-offset: -3px; }
 
-.side-view {
-  grid-area: view;
-  place-self: end start;
-  width: 23cqmin;
-  height: 28.75cqmin;
-  margin: 0.5rem;
-  border-radius: 0.6rem;
-  box-shadow: 0 2px 14px #0008;
-  pointer-events: none;
-}
+/* It's as large as its height allows, while leaving the cup most of the width. */
+.side-view { grid-area: side; align-self: end; width: min(39cqw, 0.8 * (100cqh - 5.3rem)); aspect-ratio: 4 / 5; }
 
 .station > footer { grid-area: figures; }
 .bar { display: flex; height: 0.45rem; }

@@ -79,6 +79,25 @@ test "from the side, high milk plunges deep while low milk lies on top" {
   expect is_crema(color_from_side(tab, replay_cup, 0.0, 0.7))
 }
 
+test "from the side, milk runs unbroken from inside the spout down to the coffee" {
+  set_time_limit(5m)
+  tab = open_page()
+  expect tab.bounding_box(role(:img, "Your cup from the side")).height > 200.0
+
+  pour_low(tab, 0.3, 0.0, 70ms)
+  tab.pointer_up()
+  pass_time(tab, 1s)
+  look(tab)
+  for k in 0..6 {
+    along = F64(k) * 0.05
+    expect is_foam(color_from_side(tab, her_cup, 0.28 - along, -1.31 - along * 0.35))
+  }
+
+  for k in 0..16 {
+    expect is_foam(color_from_side(tab, her_cup, 0.3, -1.25 + F64(k) * 0.1))
+  }
+}
+
 test "milk that misses the cup lies on the saucer, and counts as spilled" {
   set_time_limit(5m)
   tab = open_page()
