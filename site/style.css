@@ -6,15 +6,19 @@
   --cream: #f8f1e4;
   --caramel: #d9994d;
   --panel: #271b14;
+  --faint: #c4b2a0;
+  --her-ink: #ff9d8c;
+  --model-ink: #6fd0d6;
 }
 
 body { background: #17100c; }
 
 main {
   display: grid;
-  grid-template: auto minmax(0, 1fr) auto / repeat(2, minmax(0, 1fr));
+  grid-template: auto minmax(0, 1fr) auto auto / repeat(2, minmax(0, 1fr));
   gap: 0.6rem;
   height: 100dvh;
+  min-height: 22rem;
   padding: 0.6rem;
   color: var(--cream);
 }
@@ -22,7 +26,7 @@ main {
 main > header { grid-column: 1 / -1; display: flex; align-items: center; gap: 1rem; padding-inline: 0.4rem; }
 h1 { margin: 0 auto 0 0; font-size: 1.45rem; white-space: nowrap; }
 main > header label { flex: none; margin: 0; font-size: 0.85rem; }
-.how { display: flex; flex-wrap: wrap; gap: 0 1.4em; margin: 0 auto 0 0; padding: 0; list-style: none; font-size: 0.85rem; color: #c4b2a0; }
+.how { display: flex; flex-wrap: wrap; gap: 0 1.4em; margin: 0 auto 0 0; padding: 0; list-style: none; font-size: 0.85rem; color: var(--faint); }
 .how li { margin: 0; }
 .how b { color: var(--cream); }
 @media (pointer: coarse) { .for-mouse { display: none; } }
@@ -45,12 +49,13 @@ main > .alert { position: fixed; inset: 45% 0 auto; width: fit-content; margin: 
 .station hgroup { display: flex; flex: 1; align-items: center; gap: 0.8rem; margin: 0; }
 .station h2 { margin: 0; font-size: 1.1rem; white-space: nowrap; color: var(--caramel); }
 .station hgroup p { margin: 0; font-size: 0.92rem; line-height: 1.2; color: var(--cream); }
+.likeness { font-size: 0.85em; color: var(--faint); white-space: nowrap; }
 
 .cup { grid-area: view; width: 100%; height: 100%; }
 .hers .cup { cursor: crosshair; touch-action: none; outline-offset: -3px; }
 
 /* It's as large as its height allows, while leaving the cup most of the width. */
-.side-view { grid-area: side; align-self: end; width: min(39cqw, 0.8 * (100cqh - 5.3rem)); aspect-ratio: 4 / 5; }
+.side-view { grid-area: side; align-self: end; width: min(39cqw, 0.8 * (100cqh - var(--captions, 5.3rem))); aspect-ratio: 4 / 5; }
 
 .station > footer { grid-area: figures; }
 .bar { display: flex; height: 0.45rem; }
@@ -62,14 +67,41 @@ main > .alert { position: fixed; inset: 45% 0 auto; width: fit-content; margin: 
 
 .station dl { display: grid; grid-template-columns: repeat(4, 1fr); gap: 0; margin: 0; padding: 0.4rem 0.9rem; font-size: 0.82rem; }
 .station dl div { display: flex; gap: 0 0.4em; white-space: nowrap; }
-.station dt { font: inherit; color: #c4b2a0; }
+.station dt { font: inherit; color: var(--faint); }
 .station dt::before { content: ""; display: inline-block; width: 0.6em; height: 0.6em; margin-right: 0.4em; border-radius: 50%; background: var(--tint); }
 .station dd { margin: 0; font-variant-numeric: tabular-nums; }
 
+/* The card's size never depends on what it says, so the cups never move. */
+.trainer {
+  grid-column: 1 / -1;
+  display: grid;
+  grid-template: 2.1rem 3.5rem / minmax(0, 1fr);
+  padding: 0 0.4rem 0.4rem;
+  border-radius: 0.8rem;
+  background: var(--panel);
+  contain: inline-size;
+}
+
+.trainer > p { display: flex; align-items: center; gap: 0.7rem; margin: 0; padding-inline: 0.5rem; font-size: 0.95rem; line-height: 1.15; color: var(--faint); }
+.score { flex: none; font: 700 1.4rem / 1 var(--font-heading); color: var(--caramel); }
+.sentence { color: var(--cream); }
+.trainer ul { display: grid; grid-template: minmax(0, 1fr) / repeat(4, minmax(0, 3fr)) minmax(0, 3.8fr) minmax(0, 4.6fr) minmax(0, 3.6fr); gap: 0.25rem; margin: 0; padding: 0; list-style: none; }
+.trainer li { margin: 0; min-width: 0; }
+
+.tile { display: grid; align-content: center; gap: 0; width: 100%; height: 100%; padding: 0 0.5em; border-radius: 0.45rem; background: #33241a; font-size: 0.78rem; line-height: 1.3; text-align: start; white-space: nowrap; }
+.tile.blank { align-content: start; padding-top: 0.3em; background: #2c1f17; color: var(--faint); white-space: normal; }
+.tile.fails { background: #55231c; }
+.tile small { display: inline-block; width: 2.9em; font-size: 0.92em; }
+.check { display: flex; align-items: center; gap: 0.25em; }
+.check svg { display: block; width: 1.05em; height: 1.05em; stroke-width: 3.5; color: #8fd68a; }
+.fails .check svg { color: #ff8a75; }
+.her-figure small { color: var(--her-ink); }
+.model-figure small { color: var(--model-ink); }
+
 .shelf { grid-column: 1 / -1; display: flex; align-items: center; gap: 0.3rem; overflow-x: auto; scrollbar-width: thin; }
-.shelf h2 { margin: 0 0.2rem; font: 600 0.65rem var(--font-sans); letter-spacing: 0.12em; text-transform: uppercase; color: #c4b2a0; writing-mode: vertical-rl; rotate: 180deg; }
+.shelf h2 { margin: 0 0.2rem; font: 600 0.65rem var(--font-sans); letter-spacing: 0.12em; text-transform: uppercase; color: var(--faint); writing-mode: vertical-rl; rotate: 180deg; }
 .shelf button + h2 { margin-left: 1.2rem; }
-.shelf p { flex: 0 0 16rem; margin: 0 0.5rem; font-size: 0.82rem; color: #c4b2a0; }
+.shelf p { flex: 0 0 16rem; margin: 0 0.5rem; font-size: 0.82rem; color: var(--faint); }
 .shelf p.problem { flex: 0 0 7rem; color: #f0917f; }
 .shelf button { --glaze: #43888c; display: grid; flex: none; justify-items: center; gap: 0.3rem; width: auto; padding: 0.55rem 0.7rem 0.15rem; border-radius: 0.7rem; font-size: 0.75rem; outline-offset: -2px; }
 .shelf button.own { --glaze: #b23d33; }
@@ -80,9 +112,15 @@ main > .alert { position: fixed; inset: 45% 0 auto; width: fit-content; margin: 
 .small-cup canvas { display: block; width: 100%; height: 100%; }
 
 @container (width < 33rem) {
-  .station dl { padding-block: 0.2rem; font-size: 0.72rem; line-height: 1.25; }
-  .station dl div { flex-direction: column; }
+  .station dl { display: flex; justify-content: space-between; padding: 0.2rem 0.5rem; font-size: min(0.72rem, 2.75cqw); line-height: 1.25; }
   .station hgroup p { font-size: 0.8rem; }
+  .side-view { --captions: 4.5rem; }
+}
+
+@container (width < 21rem) {
+  .station dl { font-size: 0.66rem; }
+  .station dl div { flex-direction: column; }
+  .side-view { --captions: 5.3rem; }
 }
 
 @media (width < 44rem) or (height < 30rem) {
@@ -93,11 +131,37 @@ main > .alert { position: fixed; inset: 45% 0 auto; width: fit-content; margin: 
   .shelf button + h2 { margin-left: 0.3rem; }
   .shelf p { flex: 1 0 5.5rem; font-size: 0.65rem; line-height: 1.2; margin: 0; }
   .station > header { height: 2.3rem; }
+  .trainer > p { font-size: 0.8rem; }
+  .score { font-size: 1.2rem; }
+  .tile { font-size: min(0.7rem, 3vw); line-height: 1.2; }
+}
+
+@media (44rem <= width < 64rem) { .tile { font-size: 0.68rem; } }
+
+/* In a narrow window the checks take two rows. */
+@media (width < 44rem) {
+  .trainer { grid-template-rows: 2.3rem 5.7rem; }
+  .trainer ul { grid-template: repeat(2, minmax(0, 1fr)) / repeat(24, minmax(0, 1fr)); }
+  .trainer li { grid-column: span 6; }
+  .trainer li:nth-child(5) { grid-column: span 8; }
+  .trainer li:nth-child(6) { grid-column: span 9; }
+  .trainer li:nth-child(7) { grid-column: span 7; }
+}
+
+/* In a low window the card stands beside the cups. */
+@media (height < 36rem) and (aspect-ratio >= 1) {
+  main { grid-template: auto minmax(0, 1fr) auto / repeat(2, minmax(0, 1fr)) 16.5rem; }
+  .trainer { grid-area: 2 / 3 / 4; grid-template-rows: 4rem minmax(0, 1fr); }
+  .trainer ul { grid-template: repeat(4, minmax(0, 1fr)) / minmax(0, 4fr) minmax(0, 5fr); }
+  .trainer li:nth-child(n) { grid-column: auto; }
+  .trainer > p { font-size: 0.8rem; }
+  .tile { font-size: 0.68rem; }
+  .shelf { grid-column: 1 / 3; }
 }
 
 /* In a tall window the replay goes above her cup, and is smaller. */
 @media (aspect-ratio < 1) {
-  main { grid-template: auto minmax(0, 2fr) minmax(0, 3fr) auto / minmax(0, 1fr); }
+  main { grid-template: auto minmax(0, 2fr) minmax(0, 2.8fr) auto auto / minmax(0, 1fr); min-height: 42rem; }
   main > header { flex-wrap: wrap; gap: 0 0.7rem; }
   .how { order: 1; width: 100%; }
 }

@@ -3,6 +3,7 @@ import browser
 import icons { Icon }
 import widgets/toasts
 import widgets/tooltips
+import ./card_view { TrainersCard }
 import ./practice { Practice }
 import ./shelf
 import ./shelf_view { Shelf }
@@ -22,6 +23,7 @@ view Page() {
     <Masthead/>
     <ReplayStation/>
     <HerStation/>
+    <TrainersCard/>
     <Shelf/>
     <toasts.ToastList/>
     <tooltips.Tooltips/>
@@ -122,8 +124,8 @@ view HerStation() {
         <h2>"Your cup"</h2>
         <p role="status">
           if studio.likeness is some(percent) and studio.exhibit is some(model) {
-            <strong>"{percent}% like {model.title}."</strong>
-            " Press for a fresh cup."
+            "Press for a fresh cup. "
+            <small class="likeness">"{percent}% like {model.title}."</small>
           } else {
             <span class="for-mouse">{studio.hint.text}</span>
             <span class="for-touch">{studio.hint.touch_text()}</span>

@@ -261,10 +261,10 @@ test "her pour goes on the shelf, outlasts a reload, and replays as the same cup
   expect tab.texts(css(".replay dd")) == figures
   expect row.map(x => color_in(tab, replay_cup, x, 0.12)) == colors
   expect is_crema(color_in(tab, her_cup, -0.4, 0.12))
-  expect tab.texts(css(".hers strong")) == ["0% like Pour 1."]
+  expect tab.texts(css(".likeness")) == ["0% like Pour 1."]
 
   tab.click("Pour 2")
-  expect tab.texts(css(".hers strong")) == ["100% like Pour 2."]
+  expect tab.texts(css(".likeness")) == ["100% like Pour 2."]
 }
 
 test "a pour can be thrown away, and brought back" {
@@ -291,7 +291,7 @@ test "a pour that's brought back doesn't share its title with one that she has p
   expect tab.texts(css(".own")) == ["Pour 1 (2)", "Pour 1"]
 
   tab.click("Pour 1 (2)")
-  expect tab.texts(css(".hers strong")) == ["100% like Pour 1 (2)."]
+  expect tab.texts(css(".likeness")) == ["100% like Pour 1 (2)."]
 
   tab.click("Throw away")
   expect tab.is_visible("Pour 1 (2) is thrown away.")

@@ -4,14 +4,14 @@ import ./movements { Stroke, Way, per_mm }
 import ./pour/ledger { specks_per_ml }
 
 // They're in the order that a trainer would bring them up.
-pub table Check | title: Str {
-  spill         | "Spill"
-  rounds        | "Rounds"
-  foam          | "Foam"
-  wiggle        | "Wiggle"
-  stroke        | "Stroke"
-  place         | "Place"
-  balance       | "Balance"
+pub table Check | title: Str | limit: Str {
+  spill         | "Spill"    | "At most 0.5 ml"
+  rounds        | "Rounds"   | "As many low holds"
+  foam          | "Foam"     | "As much, within 15%"
+  wiggle        | "Wiggle"   | "About as many turns"
+  stroke        | "Stroke"   | "At least ¾ as long, and within 20°"
+  place         | "Place"    | "The foam's middle within 3 mm"
+  balance       | "Balance"  | "The same split, within 10 points"
 }
 
 pub const top_score = 7

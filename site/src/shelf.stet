@@ -6,6 +6,7 @@ import uuid
 import worker
 import widgets/toasts
 import ./lessons { Lesson }
+import ./measures { Measures }
 import ./portrait { Portrait }
 import ./pour/replay { Recording }
 
@@ -25,6 +26,9 @@ pub data Exhibit { key choice: Choice, title: Text, portrait: Portrait? }
 
 live saved = storage.records<Saved>("pours")
 var lesson_portraits = Map<Lesson, Portrait>()
+
+// The pours that have been poured to their end in the background, to judge hers against.
+pub var measured = Map<Choice, Measures>()
 
 pub live lesson_exhibits = Lesson.all.map(lesson => {
   Exhibit { choice: :lesson(lesson), title: lesson.title, portrait: @lesson_portraits.get(lesson) }
@@ -81,9 +85,22 @@ pub fn exhibit_of(choice: Choice) -> Exhibit? {
 
 task pour_lessons {
   for lesson in Lesson.all {
-    picture = await worker.run(() => Portrait(lesson.recording().outcome().surface)) else continue
+    (picture, measures) = await worker.run(() => study(lesson.recording())) else continue
     @lesson_portraits[lesson] = picture
+    @measured[:lesson(lesson)] = measures
   }
+}
+
+fn study(recording: Recording) -> (Portrait, Measures) {
+  cup = recording.outcome()
+  (Portrait(cup.surface), Measures(recording, cup))
+}
+
+// If there's no worker to be had, the page stops for a moment and does the work itself.
+pub fn measure(choice: Choice) {
+  recording = recording_of(choice) else return
+  measures = await worker.run(() => Measures.of(recording)) else Measures.of(recording)
+  @measured[choice] = measures
 }
 
 // It's none if the pour has been thrown away, as it may have been in another tab.

@@ -3,11 +3,13 @@ import browser
 import gpu
 import router
 import shading { Vec2, rgb, vec2 }
+import ./card { Card }
 import ./coach { Hint }
 import ./controls { Controls, Device, Gesture, Key, Pointer }
 import ./draw/scene
 import ./draw/side_view
 import ./lessons { Lesson }
+import ./measures { Measures }
 import ./portrait { Portrait }
 import ./pour/hand { ticks_per_second }
 import ./pour/replay { Recording }
@@ -40,13 +42,26 @@ var cued: Recording? = none
 
 pub live exhibit = shelf.exhibit_of(@chosen)
 
-var last_served: Portrait? = none
+data Served { portrait: Portrait, measures: Measures }
+
+var last_served: Served? = none
+pub live has_served = @last_served is not none
 
 // How closely the cup that she has just poured matches the one that's being replayed.
 pub live likeness: Int? = match (@hint, @last_served, @exhibit?.portrait) {
-  (:begin, some(hers), some(model)) => hers.likeness(model)
+  (:begin, some(hers), some(model)) => hers.portrait.likeness(model)
   else => none
 }
+
+// Her last cup against the pour that's being replayed. It outlasts the start of her next.
+pub live judged: Card? = if @last_served is some(hers) and shelf.measured.get(@chosen) is some(model) {
+  Card { hers: hers.measures, model }
+} else {
+  none
+}
+
+// The same, for as long as that cup is the one on the counter.
+pub live on_counter: Card? = if @is_pouring { none } else { @judged }
 
 // Until she pours or picks something, the lessons play one after another.
 var is_touring = true
@@ -74,6 +89,13 @@ task replace_missing_pour {
   run while @exhibit is none
 
   choose(:lesson(:heart))
+}
+
+task measure_model {
+  run while not @is_touring and not shelf.measured.has(@chosen)
+  restart on @chosen
+
+  await shelf.measure(@chosen)
 }
 
 task tour {
@@ -157,13 +179,13 @@ fn run_tick(edit session: Practice) {
   claim shelf.add.calls.size <= 1
 
   if session.step(@input.next_hand()) is some(recording) {
-    serve(recording, Portrait(session.cup().surface))
+    serve(recording, Portrait(session.cup().surface), Measures(recording, session.cup()))
   }
 }
 
-fn serve(recording: Recording, picture: Portrait) {
+fn serve(recording: Recording, picture: Portrait, measures: Measures) {
   shelf.add(recording, picture)
-  @last_served = picture
+  @last_served = Served { portrait: picture, measures }
 }
 
 fn report(session: Practice) {

@@ -71,6 +71,24 @@ pub fn pour_and_serve(tab: BrowserTab, x: F64) {
   serve(tab)
 }
 
+// Makes Heart's movements this far to the right, and serves the cup.
+pub fn pour_heart(tab: BrowserTab, x: F64 = 0.0, hold: Duration = 5s) {
+  pour_low(tab, x, -0.18, hold)
+  finish_heart(tab, x)
+}
+
+pub fn finish_heart(tab: BrowserTab, x: F64 = 0.0) {
+  tab.pointer_up()
+  for y in [-0.24, -0.3, -0.36, -0.22, -0.07, 0.07, 0.22, 0.36, 0.51, 0.65, 0.8] {
+    move_to(tab, x, y)
+    pass_time(tab, 140ms)
+  }
+
+  tab.key_down("shift")
+  pass_time(tab, 2200ms)
+  tab.key_up("shift")
+}
+
 pub fn her_figures(tab: BrowserTab) -> List<Int> { figures_in(tab, ".hers") }
 
 pub fn replay_figures(tab: BrowserTab) -> List<Int> { figures_in(tab, ".replay") }

@@ -1,0 +1,77 @@
+import test_tabs { BrowserTab, becomes_true, css, role }
+import ./viewing { her_cup, open_page, pass_time, pour_heart, pour_low, replay_cup, serve }
+
+with test_tabs
+
+fn lead(tab: BrowserTab) -> List<Text> { tab.texts(css(".score, .sentence")) }
+
+fn failed(tab: BrowserTab) -> List<Text> { tab.texts(css(".tile.fails b")) }
+
+test "a blob gets 4 of 7, with both pours' figures, and is judged afresh against another replay" {
+  set_time_limit(10m)
+  tab = open_page()
+  expect lead(tab) == [] and tab.count(css(".tile.blank")) == 7
+
+  pour_low(tab, 0.0, -0.18, 5s)
+  serve(tab)
+  expect lead(tab) == ["4 of 7", "Lift the spout and stroke down through the foam."]
+  expect tab.texts(css(".tile b"))
+    == ["Spill", "Rounds", "Foam", "Wiggle", "Stroke", "Place", "Balance"]
+  expect failed(tab) == ["Stroke", "Place", "Balance"]
+  expect tab.count(role(:img, "Passes")) == 4 and tab.count(role(:img, "Fails")) == 3
+  expect tab.texts(css(".model-figure"))
+    == ["0.0 ml", "1", "68.9 ml", "0 turns", "39 mm ↓", "→0.0 ↓6.8 mm", "50% left"].map(
+      it => "Model {it}"
+    )
+  expect tab.texts(css(".foam .her-figure")) == ["You {tab.texts(css(".hers .on-top dd"))[0]}"]
+  expect tab.texts(css(".stroke .her-figure")) == ["You no stroke"]
+
+  tab.click("Tulip")
+  expect lead(tab)[1] == "Pour 3 more rounds, each in a low hold of its own."
+
+  tab.click(css(".own"))
+  expect becomes_true(5s, () => lead(tab).first() == "7 of 7")
+}
+
+test "the sentence stays during her next pour, and gives way to that cup's" {
+  set_time_limit(10m)
+  tab = open_page()
+  pour_heart(tab, x: 0.15)
+  told: List<Text> = ["6 of 7", "Pour further left, to put your foam where the model's is."]
+  expect lead(tab) == told and failed(tab) == ["Place"]
+
+  pour_low(tab, 0.0, -0.18, 1s)
+  expect lead(tab) == told and tab.count(css(".tile.blank")) == 7
+
+  serve(tab)
+  expect lead(tab)[1] == "Pour low for longer, to float more foam."
+}
+
+test "on any screen, the card neither moves a cup nor covers one, and its figures fit" {
+  set_time_limit(10m)
+  screens = [(1280, 720), (900, 640), (768, 1024), (390, 800), (360, 640), (800, 390)]
+  pictures = [replay_cup, her_cup].map(cup => role(:img, cup))
+  tab = open_page()
+  before = screens.map(((width, height)) => {
+    tab.resize(width, height)
+    pictures.map(picture => tab.bounding_box(picture))
+  })
+
+  // This has the longest figures for Place and Balance.
+  pour_low(tab, 0.45, 0.45, 1s)
+  serve(tab)
+  for k, (width, height) in screens {
+    tab.resize(width, height)
+    cups = pictures.map(picture => tab.bounding_box(picture))
+    box = tab.bounding_box(css(".trainer"))
+    expect cups == before[k]
+    expect cups.all(cup => box.y >= cup.y + cup.height or box.x >= cup.x + cup.width)
+    expect not tab.overflows_horizontally(css("html"))
+    for check in Check.all {
+      expect not tab.overflows_horizontally(css(".tile.{check.name}"))
+    }
+
+    sentence = tab.bounding_box(css(".sentence"))
+    expect box.y <= sentence.y and sentence.y + sentence.height <= F64(height)
+  }
+}
