@@ -54,6 +54,14 @@ main > .alert { position: fixed; inset: 45% 0 auto; width: fit-content; margin: 
 .cup { grid-area: view; width: 100%; height: 100%; }
 .hers .cup { cursor: crosshair; touch-action: none; outline-offset: -3px; }
 
+/* The model's marks are wider and go underneath, so both show even where they coincide. */
+.marks { grid-area: view; z-index: 1; width: 100%; height: 100%; fill: none; stroke-linecap: round; stroke-linejoin: round; pointer-events: none; filter: drop-shadow(0 0 1px #fff) drop-shadow(0 0 1px #fff); }
+.model-marks { --ink: #0b8790; stroke: var(--ink); stroke-width: 44; }
+.her-marks { --ink: #d11f1f; stroke: var(--ink); stroke-width: 20; }
+.marks .hold { stroke-width: 14; }
+.marks .dot { fill: var(--ink); stroke: none; }
+.marks text { fill: var(--ink); stroke: #fff; stroke-width: 30; paint-order: stroke; font: 700 190px var(--font-sans); text-anchor: middle; dominant-baseline: central; }
+
 /* It's as large as its height allows, while leaving the cup most of the width. */
 .side-view { grid-area: side; align-self: end; width: min(39cqw, 0.8 * (100cqh - var(--captions, 5.3rem))); aspect-ratio: 4 / 5; }
 
@@ -88,9 +96,11 @@ main > .alert { position: fixed; inset: 45% 0 auto; width: fit-content; margin: 
 .trainer ul { display: grid; grid-template: minmax(0, 1fr) / repeat(4, minmax(0, 3fr)) minmax(0, 3.8fr) minmax(0, 4.6fr) minmax(0, 3.6fr); gap: 0.25rem; margin: 0; padding: 0; list-style: none; }
 .trainer li { margin: 0; min-width: 0; }
 
-.tile { display: grid; align-content: center; gap: 0; width: 100%; height: 100%; padding: 0 0.5em; border-radius: 0.45rem; background: #33241a; font-size: 0.78rem; line-height: 1.3; text-align: start; white-space: nowrap; }
+.tile { display: grid; place-content: center start; gap: 0; width: 100%; height: 100%; padding: 0 0.5em; border-radius: 0.45rem; background: #33241a; font-size: 0.78rem; line-height: 1.3; text-align: start; white-space: nowrap; }
 .tile.blank { align-content: start; padding-top: 0.3em; background: #2c1f17; color: var(--faint); white-space: normal; }
 .tile.fails { background: #55231c; }
+.tile.marked { box-shadow: inset 0 0 0 1px var(--caramel); }
+button.tile { outline-offset: -2px; }
 .tile small { display: inline-block; width: 2.9em; font-size: 0.92em; }
 .check { display: flex; align-items: center; gap: 0.25em; }
 .check svg { display: block; width: 1.05em; height: 1.05em; stroke-width: 3.5; color: #8fd68a; }
@@ -161,7 +171,7 @@ main > .alert { position: fixed; inset: 45% 0 auto; width: fit-content; margin: 
 
 /* In a tall window the replay goes above her cup, and is smaller. */
 @media (aspect-ratio < 1) {
-  main { grid-template: auto minmax(0, 2fr) minmax(0, 2.8fr) auto auto / minmax(0, 1fr); min-height: 42rem; }
+  main { grid-template: auto minmax(0, 2fr) minmax(0, 2.8fr) auto auto / minmax(0, 1fr); min-height: 47rem; }
   main > header { flex-wrap: wrap; gap: 0 0.7rem; }
   .how { order: 1; width: 100%; }
 }

@@ -4,6 +4,7 @@ import icons { Icon }
 import widgets/toasts
 import widgets/tooltips
 import ./card_view { TrainersCard }
+import ./marks_view { Marks }
 import ./practice { Practice }
 import ./shelf
 import ./shelf_view { Shelf }
@@ -119,6 +120,9 @@ view HerStation() {
       on.pointerleave={studio.leave(event)}
       on.contextmenu.prevent={}
     ></canvas>
+    if studio.on_counter is some(judged) and card_view.marked is some(check) {
+      <Marks judged={judged} check={check}/>
+    }
     <header>
       <hgroup>
         <h2>"Your cup"</h2>

@@ -1,5 +1,7 @@
 import test_tabs { BrowserTab, becomes_true, css, role }
-import ./viewing { her_cup, open_page, pass_time, pour_heart, pour_low, replay_cup, serve }
+import ./viewing {
+  her_cup, to_pixels, open_page, pass_time, pour_heart, pour_low, replay_cup, serve,
+}
 
 with test_tabs
 
@@ -74,4 +76,60 @@ test "on any screen, the card neither moves a cup nor covers one, and its figure
     sentence = tab.bounding_box(css(".sentence"))
     expect box.y <= sentence.y and sentence.y + sentence.height <= F64(height)
   }
+}
+
+// Whether a mark's middle is within a pixel or two of this place on her cup.
+fn is_marked_at(tab: BrowserTab, mark: Str, x: F64, y: F64) -> Bool {
+  (cup, box) = (tab.bounding_box(role(:img, her_cup)), tab.bounding_box(css(mark)))
+  (left, top) = to_pixels(tab, her_cup, x, y)
+  (box.x + box.width / 2.0 - cup.x - left).abs() < 2.0
+    and (box.y + box.height / 2.0 - cup.y - top).abs() < 2.0
+}
+
+fn marked_check(tab: BrowserTab) -> List<Text> {
+  if tab.count(css(".marks")) == 0 { return [] }
+  [(tab.attribute(css(".marks"), "aria-label") else "").cut(',').0]
+}
+
+test "a check that's focused, pointed at or tapped is drawn on her cup, for both pours" {
+  set_time_limit(10m)
+  tab = open_page()
+  pour_heart(tab, x: 0.15)
+  figures = tab.texts(css(".hers dd"))
+  expect marked_check(tab) == []
+
+  tab.focus(css(".tile.place"))
+  expect marked_check(tab) == ["Place"]
+  for (width, height) in [(1400, 600), (390, 800), (900, 640)] {
+    tab.resize(width, height)
+    expect is_marked_at(tab, ".model-marks circle", 0.0, 0.171)
+    expect is_marked_at(tab, ".her-marks circle", 0.115, 0.164)
+  }
+
+  tab.hover(css(".tile.stroke"))
+  expect marked_check(tab) == ["Stroke"]
+  expect is_marked_at(tab, ".model-marks path", 0.0, 0.306)
+  expect is_marked_at(tab, ".her-marks path", 0.15, 0.28)
+
+  tab.press("tab")
+  expect marked_check(tab) == ["Balance"]
+  expect tab.texts(css(".model-marks text")) == ["50", "50"]
+  expect tab.texts(css(".balance .her-figure"))
+    == ["You {tab.texts(css(".her-marks text"))[0]}% left"]
+
+  tab.click("Rosetta")
+  expect marked_check(tab) == []
+
+  tab.tap(css(".tile.wiggle"))
+  expect marked_check(tab) == ["Wiggle"]
+  expect tab.count(css(".model-marks .dot")) == 18 and tab.count(css(".her-marks .dot")) == 0
+  expect is_marked_at(tab, ".her-marks circle", 0.15, -0.18)
+  expect tab.texts(css(".hers dd")) == figures
+
+  // The marks don't keep her from pouring, and don't come back on her next cup.
+  pour_low(tab, 0.0, 0.0, 500ms)
+  expect marked_check(tab) == [] and tab.texts(css(".hers dd")) != figures
+
+  serve(tab)
+  expect marked_check(tab) == []
 }

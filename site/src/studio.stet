@@ -54,7 +54,8 @@ pub live likeness: Int? = match (@hint, @last_served, @exhibit?.portrait) {
 }
 
 // Her last cup against the pour that's being replayed. It outlasts the start of her next.
-pub live judged: Card? = if @last_served is some(hers) and shelf.measured.get(@chosen) is some(model) {
+pub live judged: Card? = if @last_served is some(hers)
+    and shelf.measured.get(@chosen) is some(model) {
   Card { hers: hers.measures, model }
 } else {
   none
