@@ -1,5 +1,6 @@
 // The pours that come with the page. Each is only a list of hand movements, so a person can pour
 // anything that they do.
+import json { Json }
 import math { tau }
 import shading { Vec2, mix, sin, vec2 }
 import ./pour/hand { Grip, Hand }
@@ -11,6 +12,7 @@ pub table Lesson | title: Str {
   rosetta        | "Rosetta"
   swan           | "Swan"
 }
+pub Lesson is Json
 
 // The hand goes straight to `to` over this many ticks. `advice` stands until a later move has some.
 data Move { grip: Grip, ticks: Int, to: Vec2, advice: Text, wiggle: Wiggle }
