@@ -110,13 +110,25 @@ button.tile { outline-offset: -2px; }
 
 .shelf { grid-column: 1 / -1; display: flex; align-items: center; gap: 0.3rem; overflow-x: auto; scrollbar-width: thin; }
 .shelf h2 { margin: 0 0.2rem; font: 600 0.65rem var(--font-sans); letter-spacing: 0.12em; text-transform: uppercase; color: var(--faint); writing-mode: vertical-rl; rotate: 180deg; }
-.shelf button + h2 { margin-left: 1.2rem; }
+.exhibit + h2 { margin-left: 1.2rem; }
 .shelf p { flex: 0 0 16rem; margin: 0 0.5rem; font-size: 0.82rem; color: var(--faint); }
 .shelf p.problem { flex: 0 0 7rem; color: #f0917f; }
-.shelf button { --glaze: #43888c; display: grid; flex: none; justify-items: center; gap: 0.3rem; width: auto; padding: 0.55rem 0.7rem 0.15rem; border-radius: 0.7rem; font-size: 0.75rem; outline-offset: -2px; }
+.shelf button { --glaze: #43888c; display: grid; grid-area: 1 / 1; justify-items: center; gap: 0.2rem; width: 100%; padding: 0.5rem 0.7rem 0.85rem; border-radius: 0.7rem; font-size: 0.75rem; outline-offset: -2px; }
 .shelf button.own { --glaze: #b23d33; }
 .shelf button:hover { background: var(--panel); }
 .shelf button[aria-pressed="true"] { background: #4a3323; }
+
+/* Scores lie over the button, in room that's always kept for them, so the shelf never grows taller. */
+.exhibit { display: grid; flex: none; }
+.exhibit small { grid-area: 1 / 1; z-index: 1; place-self: end center; padding: 0 0.35em 0.2em; font-size: 0.68rem; line-height: 1.2; color: var(--faint); white-space: nowrap; pointer-events: none; }
+.exhibit .tag { align-self: start; padding: 0.05em 0.45em; border-radius: 1em; background: #78828c; color: #17100c; font-weight: 700; }
+.exhibit .learned { background: #8fd68a; }
+
+.recent { grid-area: side / side / view / view; z-index: 1; place-self: start; display: flex; gap: 0.6em; padding: 0 0.9rem 0.1rem; border-end-end-radius: 0.5rem; background: var(--panel); font-size: 0.8rem; line-height: 1.3; color: var(--faint); white-space: nowrap; }
+.recent ol { display: flex; gap: 0.45em; margin: 0; padding: 0; list-style: none; font-weight: 700; color: var(--cream); }
+.recent li { display: flex; align-items: center; margin: 0; }
+.recent .top { color: #8fd68a; }
+.recent svg { display: block; width: 0.95em; height: 0.95em; color: var(--faint); }
 
 .small-cup { width: 3.6rem; height: 3.6rem; border: 2px solid var(--cream); border-radius: 50%; background: radial-gradient(#a86a35 45%, #77421f 72%); box-shadow: 0 0 0 3px var(--glaze); }
 .small-cup canvas { display: block; width: 100%; height: 100%; }
@@ -137,8 +149,9 @@ button.tile { outline-offset: -2px; }
   main { gap: 0.4rem; padding: 0.4rem; }
   h1 { font-size: 1.1rem; }
   .small-cup { width: 2.5rem; height: 2.5rem; }
-  .shelf button { padding: 0.35rem 0.4rem 0; }
-  .shelf button + h2 { margin-left: 0.3rem; }
+  .shelf button { padding: 0.35rem 0.4rem 0.7rem; }
+  .exhibit + h2 { margin-left: 0.3rem; }
+  .exhibit small { font-size: 0.6rem; }
   .shelf p { flex: 1 0 5.5rem; font-size: 0.65rem; line-height: 1.2; margin: 0; }
   .station > header { height: 2.3rem; }
   .trainer > p { font-size: 0.8rem; }
@@ -174,4 +187,5 @@ button.tile { outline-offset: -2px; }
   main { grid-template: auto minmax(0, 2fr) minmax(0, 2.8fr) auto auto / minmax(0, 1fr); min-height: 47rem; }
   main > header { flex-wrap: wrap; gap: 0 0.7rem; }
   .how { order: 1; width: 100%; }
+  .recent { justify-self: end; padding-inline: 0.5rem; border-radius: 0 0 0 0.5rem; font-size: 0.72rem; }
 }

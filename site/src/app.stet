@@ -7,7 +7,7 @@ import ./card_view { TrainersCard }
 import ./marks_view { Marks }
 import ./practice { Practice }
 import ./shelf
-import ./shelf_view { Shelf }
+import ./shelf_view { RecentScores, Shelf }
 import ./studio
 import ./tally { Tally }
 
@@ -98,6 +98,7 @@ view ReplayStation() {
         <Icon name={icons.rotate_ccw}/>
       </button>
     </header>
+    if studio.chosen is :lesson(lesson) { <RecentScores lesson={lesson}/> }
     <SideView picture={:replay_side} label="The replayed cup from the side"/>
     <Figures tally={studio.replay_tally}/>
   </section>

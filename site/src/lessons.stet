@@ -12,6 +12,7 @@ pub table Lesson | title: Str {
   rosetta        | "Rosetta"
   swan           | "Swan"
 }
+
 pub Lesson is Json
 
 // The hand goes straight to `to` over this many ticks. `advice` stands until a later move has some.

@@ -31,6 +31,7 @@ pub view Marks(judged: Card, check: Check) {
 
 view PourMarks(check: Check, pour: Measures, split: Split?, is_model: Bool) {
   dot = if is_model { 42 } else { 28 }
+
   match check {
     :wiggle => {
       // A hand that kept still leaves no trail, so each hold starts with a ring.

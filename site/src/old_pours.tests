@@ -63,6 +63,12 @@ pub fn OldPour.saved_text(self) -> Text {
 
 fn hand_text(x: Int, y: Int, grip: Str) -> Text { "\{\"x\":{x},\"y\":{y},\"grip\":\"{grip}\"}" }
 
+// A whole record, as the page saved it before there were cards, with a blank portrait.
+pub fn record(number: Int, recording: Str) -> Text {
+  pixels = List.filled(96 * 96, "0").join(",")
+  "\{\"number\":{number},\"recording\":{recording},\"portrait\":\{\"pixels\":[{pixels}]}}"
+}
+
 pub fn OldPour.recording(self) -> Recording {
   json.try_decode<Recording>(@saved_text()) else panic("a saved pour can't be read")
 }

@@ -5,24 +5,32 @@ import storage
 import uuid
 import worker
 import widgets/toasts
+import ./card { Card }
 import ./lessons { Lesson }
 import ./measures { Measures }
 import ./portrait { Portrait }
 import ./pour/replay { Recording }
+import ./progress { Grade, Progress, Serving }
 
 pub type Choice = lesson(Lesson) | hers(id: Text)
 
-data Saved { number: Size, recording: Recording, portrait: Portrait }
+// A pour that was saved before there were cards has no `serving`.
+data Saved { number: Size, recording: Recording, portrait: Portrait, serving: Serving? = none }
 Saved is Json
 
-// Any pour at all reads back from its JSON as it was, with its number and its portrait.
-pub proof fn a_saved_pour_reads_back(number: Size, recording: Recording, picture: Portrait) {
-  spec pour = Saved { number, recording, portrait: picture }
+// Any pour at all reads back from its JSON as it was, with its number, its portrait and its score.
+pub proof fn a_saved_pour_reads_back(
+  number: Size,
+  recording: Recording,
+  picture: Portrait,
+  serving: Serving?,
+) {
+  spec pour = Saved { number, recording, portrait: picture, serving }
   claim json.try_decode<Saved>(json.encode(pour)) == pour
 }
 
 // A lesson has no portrait until it has been poured in the background.
-pub data Exhibit { key choice: Choice, title: Text, portrait: Portrait? }
+pub data Exhibit { key choice: Choice, title: Text, portrait: Portrait?, serving: Serving? = none }
 
 live saved = storage.records<Saved>("pours")
 var lesson_portraits = Map<Lesson, Portrait>()
@@ -37,15 +45,25 @@ pub live lesson_exhibits = Lesson.all.map(lesson => {
 // The newest comes first.
 pub live her_exhibits = {
   pours = @saved.all
-    .map((id, pour) => (id, pour.number, pour.portrait))
-    .sorted_by(((id, number, _)) => (number, id[..]))
-  titles = titles_for(pours.map(((_, number, _)) => number))
+    .map((id, pour) => (id, pour.number, pour.portrait, pour.serving))
+    .sorted_by(((id, number, _, _)) => (number, id[..]))
+  titles = titles_for(pours.map(((_, number, _, _)) => number))
   List
     .filled_by(pours.size, k => {
-      Exhibit { choice: :hers(pours[k].0), title: titles[k], portrait: pours[k].2 }
+      Exhibit {
+        choice: :hers(pours[k].0),
+        title: titles[k],
+        portrait: pours[k].2,
+        serving: pours[k].3,
+      }
     })
     .reversed()
 }
+
+// These are in the shelf's order, so every tab agrees about two that were served at one moment.
+live servings = @her_exhibits.filter_map(shown => shown.serving).reversed()
+
+pub fn progress_in(lesson: Lesson) -> Progress { Progress.of(lesson, @servings) }
 
 // What she's told if the shelf lacks some of what's saved.
 pub live problem: Text? = if @saved.is_unavailable {
@@ -111,12 +129,23 @@ pub fn recording_of(choice: Choice) -> Recording? {
   }
 }
 
-pub fn add(recording: Recording, picture: Portrait) {
+pub fn add(recording: Recording, picture: Portrait, is_slow: Bool, grade: Grade?) {
   number = next_number(@saved.all.map((_, pour) => pour.number))
+
+  // It comes after every pour on the shelf, even if the device's clock has been put back.
+  at = max(Clock.now().ms(), next_number(@servings.map(earlier => earlier.at)))
+  serving = Serving { at, is_slow, grade }
 
   // These ids sort by time, which puts pours that share a number in order.
   id = uuid.v7(Clock.now(), Random.bytes(16))
-  @saved.set("{id}", Saved { number, recording, portrait: picture })
+  @saved.set("{id}", Saved { number, recording, portrait: picture, serving })
+}
+
+// A cup can't wait to be saved, so if its lesson hasn't been measured yet, that's done now.
+pub fn grade_beside(choice: Choice, hers: Measures) -> Grade? {
+  :lesson(lesson) = choice else return none
+  model = @measured.get(choice) else Measures.of(lesson.recording())
+  Grade { lesson, score: Card { hers, model }.score() }
 }
 
 // A damaged pour may have a number that's too large to follow, and then it's passed over.

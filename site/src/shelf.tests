@@ -1,5 +1,5 @@
 import test_tabs { BrowserTab, TestColor, css, role }
-import ./old_pours { OldPour }
+import ./old_pours { OldPour, record }
 import ./viewing {
   color_in, her_cup, her_figures, is_crema, is_foam, look, move_to, open_page, pass_time,
   pour_and_serve, pour_low, replay_cup, replay_figures, serve, stop_pouring,
@@ -57,12 +57,6 @@ test "a cup that ran over until the pitcher was empty is saved, and replays with
 
   replay_on_next_visit(tab, 16s)
   expect replay_figures(tab) == figures
-}
-
-// A whole record, as the page saves it, with a blank portrait.
-fn record(number: Int, recording: Str) -> Text {
-  pixels = List.filled(96 * 96, "0").join(",")
-  "\{\"number\":{number},\"recording\":{recording},\"portrait\":\{\"pixels\":[{pixels}]}}"
 }
 
 test "pours that are already saved are listed newest first, and replay as they used to" {
@@ -146,8 +140,7 @@ test "two tabs that serve at the same moment both keep their pours" {
   expect titles.size == 2 and titles[0] != titles[1]
 
   for tab in tabs { tab.close() }
-  replayed =
-    [":nth-last-child(1)", ":nth-last-child(2)"].map(place => figures_of(later, css(".own{place}")))
+  replayed = [1, 2].map(place => figures_of(later, css(".exhibit:nth-last-child({place}) .own")))
   expect replayed.sorted() == poured.sorted()
 }
 

@@ -1,5 +1,8 @@
 // The shelf along the bottom of the page, with a small cup for each pour.
 import browser
+import icons { Icon }
+import ./card { top_score }
+import ./lessons { Lesson }
 import ./portrait { Portrait }
 import ./shelf { Exhibit }
 import ./studio
@@ -19,23 +22,55 @@ pub view Shelf() {
 }
 
 view SmallCup(exhibit: Exhibit) {
-  <button
-    class="plain"
-    class.own={exhibit.choice is :hers(_)}
-    aria-pressed={studio.chosen == exhibit.choice}
-    on.click={studio.choose(exhibit.choice)}
-  >
-    <span class="small-cup" aria-hidden="true">
-      if exhibit.portrait is some(picture) {
-        <canvas
-          width={portrait.side}
-          height={portrait.side}
-          on.mount={paint(element, picture)}
-        ></canvas>
+  <div class="exhibit">
+    <button
+      class="plain"
+      class.own={exhibit.choice is :hers(_)}
+      aria-pressed={studio.chosen == exhibit.choice}
+      on.click={studio.choose(exhibit.choice)}
+    >
+      <span class="small-cup" aria-hidden="true">
+        if exhibit.portrait is some(picture) {
+          <canvas
+            width={portrait.side}
+            height={portrait.side}
+            on.mount={paint(element, picture)}
+          ></canvas>
+        }
+      </span>
+      {exhibit.title}
+    </button>
+    if exhibit.choice is :lesson(lesson) {
+      earned = shelf.progress_in(lesson)
+      if earned.best is some(best) { <small class="best">"Best {best} of {top_score}"</small> }
+      if earned.is_learned { <small class="tag learned">"Learned"</small> }
+    } else if exhibit.serving is some(serving) {
+      if serving.grade is some(grade) {
+        <small class="grade">"{grade.lesson.title} {grade.score} of {top_score}"</small>
       }
-    </span>
-    {exhibit.title}
-  </button>
+      if serving.is_slow { <small class="tag slow">"Slow"</small> }
+    }
+  </div>
+}
+
+pub view RecentScores(lesson: Lesson) {
+  results = shelf.progress_in(lesson).recent
+
+  if not results.is_empty() {
+    <div class="recent">
+      "Last ten"
+      <ol aria-label="Your last scores for {lesson.title}, oldest first">
+        for k, earned in results key k {
+          <li class.top={earned.score == top_score}>
+            "{earned.score}"
+            if earned.is_slow {
+              <span role="img" aria-label="slow"><Icon name={icons.snail}/></span>
+            }
+          </li>
+        }
+      </ol>
+    </div>
+  }
 }
 
 fn paint(canvas: HTMLCanvasElement, picture: Portrait) {

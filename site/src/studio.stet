@@ -69,6 +69,9 @@ var is_touring = true
 var is_replay_over = false
 var is_pouring = false
 
+// Whether Slow has been on at any moment of the pour that she's making.
+var has_been_slow = false
+
 var canvases = Map<Picture, HTMLCanvasElement>()
 var input = Controls()
 
@@ -76,7 +79,10 @@ pub fn hang(picture: Picture, canvas: HTMLCanvasElement) { @canvases[picture] = 
 
 pub fn set_guide(is_on: Bool) { @shows_guide = is_on }
 
-pub fn set_slow(is_on: Bool) { @is_slow = is_on }
+pub fn set_slow(is_on: Bool) {
+  @is_slow = is_on
+  if is_on { @has_been_slow = true }
+}
 
 pub fn choose(choice: Choice) {
   @is_touring = false
@@ -176,16 +182,20 @@ task guard_her_cup {
 fn run_tick(edit session: Practice) {
   // A recording that's served goes on the shelf, once and unchanged.
   claim after Practice.step returned some(served) { shelf.add(recording: served) called }
-  claim before shelf.add(kept, _) { last Practice.step returned some(served) and served == kept }
+  claim before shelf.add(kept, _, _, _) {
+    last Practice.step returned some(served) and served == kept
+  }
+
   claim shelf.add.calls.size <= 1
 
+  if not session.is_pouring() { @has_been_slow = @is_slow }
   if session.step(@input.next_hand()) is some(recording) {
     serve(recording, Portrait(session.cup().surface), Measures(recording, session.cup()))
   }
 }
 
 fn serve(recording: Recording, picture: Portrait, measures: Measures) {
-  shelf.add(recording, picture)
+  shelf.add(recording, picture, @has_been_slow, shelf.grade_beside(@chosen, measures))
   @last_served = Served { portrait: picture, measures }
 }
 
