@@ -76,9 +76,9 @@ pub view RecentScores(lesson: Lesson) {
 fn paint(canvas: HTMLCanvasElement, picture: Portrait) {
   pen = canvas.get_context("2d") else return
   pen.fill_style = "#f8f1e4"
-  for index, whiteness in picture.pixels {
+  for index, whiteness in picture.smoothed() {
     if whiteness == 0 { continue }
-    pen.global_alpha = F64(whiteness) / F64(portrait.whitest)
+    pen.global_alpha = F64(whiteness)
     pen.fill_rect(F64(index % portrait.side), F64(index / portrait.side), 1, 1)
   }
 }
