@@ -91,7 +91,9 @@ main > .alert { position: fixed; inset: 45% 0 auto; width: fit-content; margin: 
 }
 
 .trainer > p { display: flex; align-items: center; gap: 0.7rem; margin: 0; padding-inline: 0.5rem; font-size: 0.95rem; line-height: 1.15; color: var(--faint); }
-.score { flex: none; font: 700 1.4rem / 1 var(--font-heading); color: var(--caramel); }
+.verdict { display: grid; flex: none; justify-items: center; }
+.verdict small { font-size: 0.62rem; line-height: 1; }
+.score { font: 700 1.4rem / 1 var(--font-heading); color: var(--caramel); }
 .sentence { color: var(--cream); }
 .trainer ul { display: grid; grid-template: minmax(0, 1fr) / repeat(4, minmax(0, 3fr)) minmax(0, 3.8fr) minmax(0, 4.6fr) minmax(0, 3.6fr); gap: 0.25rem; margin: 0; padding: 0; list-style: none; }
 .trainer li { margin: 0; min-width: 0; }
@@ -140,6 +142,10 @@ button.tile { outline-offset: -2px; }
 }
 
 @container (width < 21rem) {
+  .station > header { padding-left: 0.5rem; }
+  .station hgroup { gap: 0.4rem; }
+  .station h2 { font-size: 0.9rem; }
+  .station hgroup p { font-size: 0.68rem; line-height: 1.1; }
   .station dl { font-size: 0.66rem; }
   .station dl div { flex-direction: column; }
   .side-view { --captions: 5.3rem; }

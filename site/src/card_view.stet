@@ -24,7 +24,10 @@ pub view TrainersCard() {
   <section class="trainer" aria-label="The trainer's card">
     <p role="status">
       if studio.judged is some(judged) {
-        <strong class="score">"{judged.score()} of {top_score}"</strong>
+        <span class="verdict">
+          if studio.on_counter is none { <small>"Last cup"</small> }
+          <strong class="score">"{judged.score()} of {top_score}"</strong>
+        </span>
         <span class="sentence">{remarks.sentence(judged)}</span>
       } else if studio.has_served {
         "Judging your cup…"

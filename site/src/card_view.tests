@@ -1,6 +1,6 @@
 import test_tabs { BrowserTab, becomes_true, css, role }
 import ./viewing {
-  her_cup, to_pixels, open_page, pass_time, pour_heart, pour_low, replay_cup, serve,
+  her_cup, to_pixels, open_page, pass_time, pour_heart, pour_low, replay_cup, serve, stop_pouring,
 }
 
 with test_tabs
@@ -43,10 +43,11 @@ test "the sentence stays during her next pour, and gives way to that cup's" {
   expect lead(tab) == told and failed(tab) == ["Place"]
 
   pour_low(tab, 0.0, -0.18, 1s)
-  expect lead(tab) == told and tab.count(css(".tile.blank")) == 7
+  expect lead(tab) == told and tab.is_visible("Last cup") and tab.count(css(".tile.blank")) == 7
 
   serve(tab)
   expect lead(tab)[1] == "Pour low for longer, to float more foam."
+    and not tab.is_visible("Last cup")
 }
 
 test "on any screen, the card neither moves a cup nor covers one, and its figures fit" {
@@ -132,4 +133,19 @@ test "a check that's focused, pointed at or tapped is drawn on her cup, for both
 
   serve(tab)
   expect marked_check(tab) == []
+}
+
+test "the same movements get the same card at either speed" {
+  set_time_limit(10m)
+  tab = open_page()
+  cards = [1, 2].map(slowness => {
+    pour_low(tab, 0.3, 0.0, 1s * slowness)
+    stop_pouring(tab)
+    pass_time(tab, 2200ms * slowness)
+    tab.key_up("shift")
+    tab.click("Slow")
+    lead(tab) + failed(tab) + tab.texts(css(".rounds, .wiggle, .stroke"))
+  })
+
+  expect cards[0] == cards[1] and tab.count(css(".own")) == 2
 }
