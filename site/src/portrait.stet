@@ -34,6 +34,9 @@ pub fn Portrait.smoothed(self) -> List<F32> {
       weight = 1 / (variance + 2).powi(2)
       total += mean * weight
       weights += weight
+
+      // Most of a cup is plain crema or solid foam, and a long shelf has many cups to paint.
+      if variance == 0 { break }
     }
 
     smoothstep(3, 6.7, total / weights)
