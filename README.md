@@ -39,14 +39,16 @@ A served cup gets seven checks against the *model*, which is the pour that's bei
 
 If the model has no stroke, Stroke and Balance pass, and if it has no foam, Foam, Place and Balance do. If only your cup lacks one, those checks fail.
 
-The card leads with the score, and one sentence on the first check that failed, which stays during your next pour. Picking another replay judges the cup on the counter afresh. Point at, tap or focus Wiggle, Stroke, Place or Balance to see what was measured, drawn on your cup for both pours. The card never covers a pattern or moves a cup.
+The card leads with the score, and one sentence on the first check that failed, which stays during your next pour. Picking another replay judges the cup on the counter afresh. Point at, tap or focus Wiggle, Stroke, Place or Balance to see what was measured, drawn on your cup in red for your pour and in teal for the model's. The card has its own part of the page, so it never covers a pattern or moves a cup. On a small phone, the page scrolls to reach the checks and the shelf. How alike the two patterns look is in small print above your cup.
 
 Where the ticket left a choice:
 
 - Holds, turns and strokes are measured at your hand, which the pitcher trails a little. Time is the pour's own, so a round takes half a second with Slow on.
 - A low hold that's too short to be a round can still have turns, and the stroke only starts after it.
 - You only pour high while milk leaves the spout, so an empty pitcher makes no stroke.
+- Place's figures are measured from the middle of the cup. A figure that fails Spill, Place or Stroke's angle, but would round to the limit, is shown as in ">0.5 ml".
 - Left is the screen's left, whichever way the stroke runs, and for a level stroke it's the side below. If the two lines are within 20° of each other but slope opposite ways from level, yours takes the same side as the model's.
+- A reload empties the counter, as it always has, and the card goes with that cup. The pour's score stays on the shelf.
 
 ## Progress
 
@@ -54,7 +56,7 @@ A pour counts for the lesson that was replaying when it was served, with the sco
 
 Each lesson shows its best score, and while it's picked, your last ten scores, oldest first. It's Learned if any three of its pours in a row score 7. A pour is marked as slow if Slow was on at any moment from its first press until it was served. That one is skipped in looking for the three, and still counts for the best and the last ten.
 
-Pours count in the order that they were served, in whichever tab, and Undo puts one back in its place.
+Pours count in the order that they were served, in whichever tab, and Undo puts one back in its place. The shelf is in the order of their numbers, which can differ from that after an Undo.
 
 ## Limits
 
@@ -102,6 +104,27 @@ The proofs stop at the shelf, and compare pours within one version of the page. 
 - A pour that can't be read isn't erased, and the shelf says how many there are. Damage that leaves a valid pour isn't noticed.
 - Pours that are already saved replay as they did. A recording holds only the hand's movements, so a change to the physics would change them. site/src/old_pours.tests has five such pours, and fails if a speck of their foam ends up anywhere else.
 
+### A card depends only on the two pours
+
+Proved:
+
+- A pour is only ever measured from its recording and the very cup that the recording makes, and its spill and foam are that cup's. The card is worked out from two such measures and nothing else, so speed and reloads have no say. Measuring and judging only read a cup, which the compiler enforces.
+- Given those measures, each check passes just when the table above says, on its limit and when either pour lacks a stroke or foam. The score is the number that pass, and the check that's picked for the sentence is the first that fails.
+- Against itself, any pour passes every check but Spill, and passes that too if it spilled at most 0.5 ml.
+- Beside a model that has foam and a stroke, a cup with no stroke scores at most 5, and one with no foam at most 4.
+
+These are only tested: finding the low holds, the turns, the stroke, the middle of the foam and its split; the words and figures on the card; the marks on your cup; that the card uses the right two pours; and that it covers and moves nothing, on six sizes of screen.
+
+### Progress is what the pours on the shelf earn
+
+No progress is saved. Each pour is saved with its lesson, its score, whether it was slow and when it was served, and the rest is worked out from the pours that the shelf has now. Proved, of any list of pours:
+
+- Those that count for a lesson are exactly the ones that were graded for it, in the order of their times.
+- The best is the highest of their scores, and there's none if there are no such pours. The last ten are the latest ten.
+- It's Learned just when three in a row score 7, leaving out slow ones. So it never is without three 7s at full speed.
+
+These are only tested: giving a pour its lesson, score, time and slow mark as it's served; getting the list from the shelf after a throw, an Undo, damage, a reload or another tab's pour; and showing the progress.
+
 ### The rest
 
 It's also proved that a likeness is from 0 to 100%, and is 100% just when the two cups' small pictures are the same, and that the titles which are made for your pours all differ.
@@ -110,7 +133,7 @@ Of the controls, it's proved that no other pointer disturbs the one that's down,
 
 The proofs are about calls that return, and don't rule out a panic.
 
-These are only tested: that low milk bends earlier foam and high milk drags it, that wiggling makes leaves and the last stroke makes a heart, the shapes of the tulip and the swan, that foam stays inside the cup, the rest of the controls and the shelf, and the hints. So is all that's drawn. site/src/app.tests reads the page's text, and looks in its pictures for the foam, crema, crockery, pitcher, stream, sunken milk, puddles, guide ring and side views. Those tests use a software GPU, and the page hasn't been tried on a real one. The shelf also says if the browser refuses to open your saved pours, which has only been tried by hand.
+These are only tested: that low milk bends earlier foam and high milk drags it, that wiggling makes leaves and the last stroke makes a heart, the shapes of the tulip and the swan, that foam stays inside the cup, the rest of the controls and the shelf, and the hints. So is all that's drawn. site/src/app.tests reads the page's text, and looks in its pictures for the foam, crema, crockery, pitcher, stream, sunken milk, puddles, guide ring and side views. portrait.tests checks that the shelf's pictures are smooth. Those tests use a software GPU, and the page hasn't been tried on a real one. The shelf also says if the browser refuses to open your saved pours, which has only been tried by hand. If the browser can't start a worker, or a cup is served before its lesson has been measured in the background, the page measures the model itself, which no test makes it do.
 
 ## The code
 
@@ -118,6 +141,7 @@ It's all in site/src.
 
 - pour/ has the rules and the physics, with no page in them. Start at cup.stet. They run on the CPU, since two GPUs needn't round alike and a replay has to be exact. The flow is tuned to look like milk, and isn't a model of a real fluid.
 - draw/ has the shaders. Start at scene.stet.
-- practice.stet runs the two cups, studio.stet joins them to the browser, and app.stet is the markup.
+- movements.stet and measures.stet measure a pour, card.stet judges it, remarks.stet puts that into words, and progress.stet has the rules of progress.
+- practice.stet runs the two cups, studio.stet joins them to the browser, and app.stet and the files that end in _view are the markup.
 
-The page uses Stet's look, icons, toasts and tooltips. It leaves widgets/shortcuts, because its keys are held and not pressed; widgets/tabs, because a cup on the shelf is a button that starts a replay, even if it's already chosen; extra/panes, because the two cups should stay the same size to be compared; and extra/data_table, because the four figures are a legend and not a table.
+The page uses Stet's look, icons, toasts and tooltips. It leaves widgets/shortcuts, because its keys are held and not pressed; widgets/tabs, because a cup on the shelf is a button that starts a replay, even if it's already chosen; extra/panes, because the two cups should stay the same size to be compared; and extra/data_table, because the four figures are a legend, and the seven checks are tiles in a space of fixed size, with nothing to sort, filter or page through.
