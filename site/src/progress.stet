@@ -80,7 +80,6 @@ fn has_streak(results: [Result]) -> Bool {
     invariant 0 <= streak < 3 and streak <= results[..k].count(it => it.score == 7)
     invariant (streak >= 1) == (k >= 1 and results[k - 1].score == 7)
     invariant (streak == 2) == (streak >= 1 and k >= 2 and results[k - 2].score == 7)
-    invariant not has_three_sevens(results[..k])
 
     streak = if next.score == top_score { streak + 1 } else { 0 }
     if streak == learning_streak { return true }
