@@ -21,6 +21,13 @@ pub data Result { at: Size, is_slow: Bool, score: Score }
 pub data Progress { best: Score?, recent: List<Result>, is_learned: Bool }
 
 pub fn Progress.of(lesson: Lesson, servings: [Serving]) -> Progress {
+  claim result == earned_by(results_for(lesson, servings))
+
+  // She's never shown a best that no pour for this lesson earned.
+  claim if result.best is some(best) {
+    servings.any(serving => serving.grade == Grade { lesson, score: best })
+  }
+
   earned_by(results_for(lesson, servings))
 }
 
