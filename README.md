@@ -1,6 +1,6 @@
 # Pour a Milk Heart
 
-Practice latte art without wasting milk. The pitcher holds 27,000 specks of foam. Poured low, they float and push the earlier foam into curves. Poured high, they dive and drag the surface after them. Your cup stands beside a replay, and each is shown from above and cut in half from the side. It needs a browser that has WebGPU.
+Practice latte art without wasting milk. The pitcher holds up to 27,000 specks of foam. Poured low, they float and push the earlier foam into curves. Poured high, they dive and drag the surface after them. Your cup stands beside a replay, and each is shown from above and cut in half from the side. It needs a browser that has WebGPU.
 
     stet run      # serves it at http://127.0.0.1:8080
     stet test     # runs the tests, some of them in Chromium
@@ -23,6 +23,15 @@ The first pointer that presses has the pitcher until it lets go, and other finge
 
 The shelf has four lessons (a heart, a tulip, a rosetta and a swan) and every cup that you've poured, which your browser keeps. Pick any of them, and it replays in time with your next attempt. A ring on your cup marks where it's pouring, and afterward your cup gets a card that judges it against that pour. Slow halves the speed of both. If two pours get the same number, as they can from two tabs or an Undo, the later is shown as "Pour 3 (2)". If the pour that's being replayed is thrown away, the heart takes its place.
 
+## The milk
+
+Milk sets how much your pitcher starts each cup with, from 60 to 180 ml in steps of 10. Drag it, tap it, or use the arrows on it. It's 180 whenever the page opens, and the lessons use 81 to 95. When the milk runs out, the stream stops and you're told that the pitcher is empty. A pour counts for its lesson whatever the amount.
+
+Where the ticket left a choice:
+
+- Before your first cup, the Pitcher figure and the jug follow Milk at once. A cup that's being poured, or is on the counter, keeps the milk that it had, and the new amount comes with your next press.
+- A replay starts with the milk that it was poured with. That's 180 ml for the lessons, and for pours that were saved before there was a choice.
+
 ## The card
 
 A served cup gets seven checks against the *model*, which is the pour that's being replayed. The cup is 80 mm across, and a figure just on its limit passes.
@@ -39,7 +48,9 @@ A served cup gets seven checks against the *model*, which is the pour that's bei
 
 If the model has no stroke, Stroke and Balance pass, and if it has no foam, Foam, Place and Balance do. If only your cup lacks one, those checks fail.
 
-The card leads with the score, and one sentence on the first check that failed, which stays during your next pour. Picking another replay judges the cup on the counter afresh. Point at, tap or focus Wiggle, Stroke, Place or Balance to see what was measured, drawn on your cup in red for your pour and in teal for the model's. The card has its own part of the page, so it never covers a pattern or moves a cup. On a small phone, the page scrolls to reach the checks and the shelf. How alike the two patterns look is in small print above your cup.
+If your pitcher ran dry, and the first check that failed is too little Foam, or a Stroke that's missing or only too short, you're told that you ran out of milk and should start with more. A Stroke that fails only on its length is headed "too short", and any other by how far its direction is off.
+
+The card leads with the score, and one sentence on the first check that failed, which stays during your next pour. Picking another replay judges the cup on the counter afresh. Point at, tap or focus Wiggle, Stroke, Place or Balance to see what was measured, drawn on your cup in red for your pour and in teal for the model's. The card has its own part of the page, so it never covers a pattern or moves a cup. On a phone of 390 by 800, your cup is at least 180 px across, with its side view and the sentence in sight, and the page scrolls to reach the rest. How alike the two patterns look is in small print above your cup.
 
 Where the ticket left a choice:
 
