@@ -89,7 +89,7 @@ fn stroke_in(recording: Recording) -> Stroke? {
   for held in recording.hands {
     jug.follow(held)
     if held.grip == :low { first = none }
-    if held.grip == :high and jug.flow > 0 and poured < ledger.all_milk {
+    if held.grip == :high and jug.flow > 0 and poured < ledger.full_pitcher {
       (first, last) = (first else point_of(held), point_of(held))
     }
 

@@ -1,6 +1,6 @@
 // The figures for the pitcher, below, on top and spilled, once this many specks have landed.
-fn figures(below: Int, on_top: Int, spilled: Int) -> [Int; 4] {
-  var milk = Ledger()
+fn figures(below: Int, on_top: Int, spilled: Int, ml: ledger.Milk = 180) -> [Int; 4] {
+  var milk = Ledger(ml)
   for _ in 0..below { milk.record(:dives) }
   for _ in 0..on_top { milk.record(:floats) }
   for _ in 0..spilled { milk.record(:spills) }
@@ -28,3 +28,14 @@ test "the pitcher isn't shown as empty until its last speck has landed" {
 }
 
 test "all of the milk can be spilled" { expect figures(0, 0, 27_000) == [0, 0, 0, 1800] }
+
+test "the figures total what the pitcher started with" {
+  expect figures(0, 0, 0, ml: 100) == [1000, 0, 0, 0]
+  expect figures(15, 30, 45, ml: 60) == [594, 1, 2, 3]
+}
+
+test "a pitcher that's emptied into the cup shows no spill, and nothing left" {
+  expect figures(301, 8698, 0, ml: 60) == [1, 20, 579, 0]
+  expect figures(301, 8699, 0, ml: 60) == [0, 21, 579, 0]
+  expect figures(0, 9000, 0, ml: 60) == [0, 0, 600, 0]
+}

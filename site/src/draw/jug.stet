@@ -6,7 +6,7 @@ import shading {
   Quad, Rgb, Rgba, Vec2, abs, direction, mix, noise, random, rgb, sin, smoothstep, vec2,
 }
 import ../pour/cup { Cup }
-import ../pour/ledger { all_milk }
+import ../pour/ledger { full_pitcher }
 import ../pour/pitcher { Drop, lift }
 import ./latte { dab, milk }
 import ./light { cover, distance_to_line, shadow_slant }
@@ -27,7 +27,7 @@ fn pose_of(cup: Cup) -> Pose {
     turn: held.aim.x * 0.1 - held.velocity.x * 0.6,
     lift: lift(held.height),
     tilt: held.tilt,
-    milk_left: F32(cup.ledger.in_pitcher) / F32(all_milk),
+    milk_left: F32(cup.ledger.in_pitcher) / F32(full_pitcher),
   }
 }
 

@@ -7,7 +7,7 @@ import shading {
   Camera2d, Quad, Rgb, Rgba, Vec2, abs, black, direction, mix, random, rgb, smoothstep, sqrt, vec2,
 }
 import ../pour/cup { Cup }
-import ../pour/ledger { all_milk }
+import ../pour/ledger { full_pitcher }
 import ../pour/pitcher { Drop, lift }
 import ./jug
 import ./latte { dab, milk }
@@ -36,7 +36,7 @@ pub fn draw(canvas: HTMLCanvasElement, cup: Cup, glaze: Rgb) {
   frame = Frame.new(canvas)
   blur = camera.size.y / F32(frame.height)
   (fullness, tilt) = (cup.fullness(), cup.pitcher.tilt)
-  milk_left = F32(cup.unpoured()) / F32(all_milk)
+  milk_left = F32(cup.unpoured()) / F32(full_pitcher)
   level = 0.42 * (1 - fullness)
   spout = vec2(cup.pitcher.aim.x, mix(level - 0.2, -1.25, lift(cup.pitcher.height)))
 

@@ -9,9 +9,9 @@ import ./pitcher { Drop }
 pub fn every_speck_lands(take cup: Cup, hands: [Hand; 8]) -> Bool {
   claim result
 
-  next_number = cup.unpoured()
+  next_number = cup.next_number()
   for tick, hand in hands {
-    invariant cup.unpoured() <= next_number
+    invariant cup.next_number() <= next_number
     invariant every drop in cup.falling { drop.number <= next_number or has_stayed_up(drop, tick) }
 
     keep_falling(edit cup, hand, next_number, tick)
@@ -33,12 +33,12 @@ proof fn ages_by_a_tick(drop: Drop, ticks: Int) {
 }
 
 fn keep_falling(edit cup: Cup, hand: Hand, next_number: Int, ticks: Int) {
-  proved require cup.unpoured() <= next_number
+  proved require cup.next_number() <= next_number
   proved require every drop in cup.falling {
     drop.number <= next_number or has_stayed_up(drop, ticks)
   }
 
-  claim cup.unpoured() <= next_number
+  claim cup.next_number() <= next_number
   claim every drop in cup.falling { drop.number <= next_number or has_stayed_up(drop, ticks + 1) }
 
   prove every drop in cup.falling {

@@ -3,7 +3,7 @@
 import shading { Vec2, mix }
 import ./hand { Hand }
 import ./landing { Depth }
-import ./ledger { Fate, Ledger }
+import ./ledger { Fate, Ledger, Milk, full_pitcher, most_milk }
 import ./pitcher { Drop, Pitcher }
 import ./speck
 import ./spill { Puddle }
@@ -25,16 +25,19 @@ pub type Cup {
   claim @surface.foam.size == @ledger.on_top
   claim @puddles.sum(puddle => puddle.specks) == @ledger.spilled
   claim @falling.size <= @ledger.in_pitcher
-  // The specks in the air are on their way down, and each is numbered by how many were left to
+  // The specks in the air are on their way down, and each has a higher number than the next to
   // pour.
   claim every drop in @falling { drop.will_land() }
-  claim every drop in @falling { drop.number > @ledger.in_pitcher - @falling.size }
+  claim every drop in @falling {
+    drop.number > full_pitcher - @ledger.landed() - @falling.size
+  }
 
-// A cup of espresso, with a full pitcher held high over `aim`.
-pub fn Cup.new(aim: Vec2) -> Cup {
-  claim result.ledger.in_pitcher == ledger.all_milk and result.is_at_rest()
+// A cup of espresso, with a pitcher of milk held high over `aim`.
+pub fn Cup.new(aim: Vec2, milk: Milk = most_milk) -> Cup {
+  claim result.ledger.milk == milk and result.ledger.in_pitcher == milk * 150
+  claim result.is_at_rest()
 
-  Cup { ledger: Ledger(), pitcher: Pitcher { aim }, surface: Surface() }
+  Cup { ledger: Ledger(milk), pitcher: Pitcher { aim }, surface: Surface() }
 }
 
 // How full it is, from 0.0 with only the espresso to 1.0 at the brim.
@@ -78,6 +81,10 @@ spec fn has_gained(now: Ledger, was: Ledger, fates: [Fate]) -> Bool {
 // The specks that haven't left the spout.
 pub fn Cup.unpoured(self) -> Int { @ledger.in_pitcher - @falling.size }
 
+// A speck's number decides how it falls. So the numbers count down from a full pitcher's, however
+// much milk this one started with.
+pub fn Cup.next_number(self) -> Int { full_pitcher - @ledger.landed() - @falling.size }
+
 pub spec fn Cup.has_no_stream(self) -> Bool {
   @falling.is_empty() and (@pitcher.flow == 0 or @ledger.in_pitcher == 0)
 }
@@ -93,7 +100,7 @@ pub spec fn Cup.has_same_milk(self, other: Cup) -> Bool {
 
 pub fn Cup.step(edit self, hand: Hand) {
   // Milk that has been poured stays poured, and what has floated, dived or spilled stays so.
-  claim @ledger.in_pitcher <= old @ledger.in_pitcher
+  claim @ledger.milk == old @ledger.milk and @ledger.in_pitcher <= old @ledger.in_pitcher
   claim @ledger.below >= old @ledger.below and @ledger.on_top >= old @ledger.on_top
   claim @ledger.spilled >= old @ledger.spilled
 
@@ -114,7 +121,7 @@ pub fn Cup.step(edit self, hand: Hand) {
   claim @falling.size == aloft.size + min(@pitcher.flow, old @unpoured())
   claim is_permutation(@falling[..aloft.size], aloft)
   claim every k, drop in @falling[aloft.size..] {
-    identical(drop, @pitcher.release(u16(old @unpoured() - k)))
+    identical(drop, @pitcher.release(u16(old @next_number() - k)))
   }
 
   // Once the stream has stopped it settles, and then an upright pitcher can't disturb it.
@@ -147,7 +154,7 @@ fn Cup.land_all(edit self, edit floated: Impact, edit dived: Impact) {
   claim is_permutation(@falling, (old @falling).filter(drop => not drop.has_landed()))
   claim @ledger.in_pitcher
     == old @ledger.in_pitcher - (old @falling).filter(drop => drop.has_landed()).size
-  claim @unpoured() == old @unpoured()
+  claim @unpoured() == old @unpoured() and @next_number() == old @next_number()
   claim @ledger.below >= old @ledger.below and @ledger.on_top >= old @ledger.on_top
   claim @ledger.spilled >= old @ledger.spilled
   claim any order: List<Drop> {
@@ -190,11 +197,11 @@ fn Cup.pour(edit self) {
   claim @falling.size == old @falling.size + min(@pitcher.flow, old @unpoured())
   claim identical(@falling[..old @falling.size], old @falling)
   claim every k, drop in @falling[old @falling.size..] {
-    identical(drop, @pitcher.release(u16(old @unpoured() - k)))
+    identical(drop, @pitcher.release(u16(old @next_number() - k)))
   }
 
   for _ in 0..@pitcher.flow {
-    if @unpoured() > 0 { @falling.push(@pitcher.release(u16(@unpoured()))) }
+    if @unpoured() > 0 { @falling.push(@pitcher.release(u16(@next_number()))) }
   }
 }
 

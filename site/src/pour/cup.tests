@@ -95,3 +95,36 @@ test "a long pour at the wall, flung to the ends of her reach and back, stays in
   specks = cup.surface.foam + cup.surface.flecks
   expect specks.all(one => one.at().length() < 0.99 and 1 <= one.elongation() < 4)
 }
+
+// All of a cup but what its pitcher started with and has left.
+fn without_milk_left(cup: Cup) -> (Pitcher, Surface, List<Drop>, List<Drop>, List<Puddle>, Int) {
+  (cup.pitcher, cup.surface, cup.falling, cup.sinking, cup.puddles, cup.ledger.below)
+}
+
+test "until it runs dry, any pitcher makes the cup that a full one does" (
+  milk: Milk,
+  moves: [(i8, i8, Grip); 5],
+) {
+  set_time_limit(120s)
+  cups = [milk, 180].map(ml => {
+    var cup = Cup(vec2(0, 0), ml)
+    hold(edit cup, vec2(0, 0), :low, 22)
+    for (x, y, grip) in moves { hold(edit cup, vec2(F32(x), F32(y)) / 100, grip, 3) }
+    without_milk_left(cup)
+  })
+
+  expect cups[0] == cups[1]
+}
+
+test "a small pitcher keeps up with a full one to its last speck, and then its stream stops" {
+  var small = Cup(vec2(0, 0), 60), full = Cup(vec2(0, 0))
+  while small.unpoured() >= pitcher.low_flow {
+    hold(edit small, vec2(0, 0), :low, 1)
+    hold(edit full, vec2(0, 0), :low, 1)
+  }
+
+  expect without_milk_left(small) == without_milk_left(full)
+
+  hold(edit small, vec2(0, 0), :low, 9)
+  expect small.falling.is_empty() and (small.ledger.in_pitcher, small.ledger.in_cup()) == (0, 9000)
+}

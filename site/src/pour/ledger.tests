@@ -14,3 +14,9 @@ test "the cup is full at 150 ml, with 30 ml still in the pitcher" {
   while ledger.in_pitcher > 0 and not ledger.is_cup_full() { ledger.record(:dives) }
   expect (ledger.below, ledger.in_pitcher) == (22_500, 4500)
 }
+
+test "a pitcher starts with 60 to 180 ml, in steps of 10" {
+  expect List.filled_by(400, ml => ml).filter(ml => Milk.of(ml) is not none)
+    == [60, 70, 80, 90, 100, 110, 120, 130, 140, 150, 160, 170, 180]
+  expect Ledger(60).in_pitcher == 9000
+}
