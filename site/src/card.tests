@@ -2,7 +2,7 @@ import ./lessons { Lesson }
 import ./made_up { pour }
 import ./old_pours { OldPour }
 import ./pour/replay { Recording }
-import ./ticket_pours { blob, hasty_heart, heart_to_the_right, lopsided_heart }
+import ./ticket_pours { blob, hasty_heart, heart_to_the_right, heart_with, lopsided_heart }
 
 fn failed(hers: Measures, model: Measures = pour()) -> List<Check> {
   card = Card { hers, model }
@@ -25,6 +25,14 @@ test "beside Heart, the ticket's pours fail just the checks that it names" {
   expect failed_beside(:heart, heart_to_the_right()) == [:place]
   expect failed_beside(:heart, hasty_heart()) == [:foam]
   expect failed_beside(:heart, lopsided_heart()) == [:balance]
+}
+
+test "Heart's movements score 7 with 80 ml or more, 4 with 70 and 3 with 60" {
+  set_time_limit(120s)
+  expect failed_beside(:heart, heart_with(100)) == []
+  expect failed_beside(:heart, heart_with(80)) == []
+  expect failed_beside(:heart, heart_with(70)) == [:stroke, :place, :balance]
+  expect failed_beside(:heart, heart_with(60)) == [:foam, :stroke, :place, :balance]
 }
 
 test "beside Tulip, a heart fails Rounds first" {

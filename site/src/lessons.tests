@@ -77,3 +77,11 @@ test "advice stands until a later move has its own" {
   expect Lesson.tulip.advice_at(130) == "Stop the milk, and step back."
   expect Lesson.tulip.advice_at(250) == "Nudge the next round into the last."
 }
+
+test "each lesson pours the very same cup from 100 ml as from 180" {
+  set_time_limit(120s)
+  recording = each(Lesson.all).recording()
+  (small, full) = (Recording { ..recording, milk: 100 }.outcome(), recording.outcome())
+  expect small.ledger.in_pitcher == full.ledger.in_pitcher - 80 * 150
+  expect small.surface == full.surface and small.ledger.below == full.ledger.below
+}

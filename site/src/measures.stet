@@ -23,7 +23,7 @@ pub fn Measures.of(recording: Recording) -> Measures { Measures(recording, recor
 
 pub fn Measures.new(recording: Recording, cup: Cup) -> Measures {
   // So a pour's measures depend on nothing but its recording.
-  proved require identical(cup, cup_after(recording.start, recording.hands))
+  proved require identical(cup, cup_after(recording.milk, recording.start, recording.hands))
   claim result.spilled == cup.ledger.spilled and result.on_top() == cup.ledger.on_top
 
   made = Movements.of(recording)

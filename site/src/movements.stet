@@ -3,7 +3,7 @@
 // Lengths are in a Hand's whole thousandths of the cup's radius, so a limit can be met exactly.
 import shading { Vec2 }
 import ./pour/hand { Hand, Offset, ticks_per_second }
-import ./pour/ledger
+import ./pour/ledger { specks_per_ml }
 import ./pour/pitcher { Pitcher }
 import ./pour/replay { Recording }
 
@@ -89,7 +89,7 @@ fn stroke_in(recording: Recording) -> Stroke? {
   for held in recording.hands {
     jug.follow(held)
     if held.grip == :low { first = none }
-    if held.grip == :high and jug.flow > 0 and poured < ledger.full_pitcher {
+    if held.grip == :high and jug.flow > 0 and poured < recording.milk * specks_per_ml {
       (first, last) = (first else point_of(held), point_of(held))
     }
 

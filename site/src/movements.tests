@@ -1,5 +1,6 @@
 import ./lessons { Lesson }
 import ./pour/hand { Grip }
+import ./ticket_pours { heart_with }
 
 fn still(grip: Grip, ticks: Int, x: Offset = 0, y: Offset = 0) -> List<Hand> {
   List.filled(ticks, Hand { x, y, grip })
@@ -99,4 +100,12 @@ test "a pitcher that pours no milk makes no stroke" {
   // The stream waits for the pitcher to reach the hand, which it never does here.
   flick = across(:high, [-800, 800])
   expect made_by(still(:low, 20) + still(:upright, 20) + flick).stroke is none
+}
+
+test "a stroke ends where the milk runs out" {
+  lengths = [100, 80, 70].map(milk => {
+    Movements.of(heart_with(milk)).stroke.map(it => it.way().length_squared().isqrt() / per_mm)
+  })
+
+  expect lengths == [some(39), some(34), none]
 }

@@ -1,6 +1,7 @@
 // The two cups on the counter: hers, and the replay that's beside it.
 import ./pour/cup { Cup }
 import ./pour/hand { Hand }
+import ./pour/ledger
 import ./pour/replay { Attempt, Recording, Replay, cup_after, stepped }
 import ./pour/surface { settling_ticks }
 
@@ -26,7 +27,7 @@ pub type Practice {
 }
   // However long a served cup has stood on the counter, it's the one that its recording makes.
   claim if @stage is :waiting(served) and @last_served is some(recording) {
-    served.has_same_milk(cup_after(recording.start, recording.hands))
+    served.has_same_milk(cup_after(recording.milk, recording.start, recording.hands))
   }
   claim if @stage is :waiting(served) { served.is_at_rest() }
   // Her cup settles while she waits for it, so it's at rest by the time that it's served.
@@ -56,7 +57,7 @@ pub fn Practice.step(edit self, held: Hand?) -> Recording? {
   // No attempt ends without handing over its recording, which makes the very cup that's left.
   claim (result is not none) == (old @is_pouring() and not @is_pouring())
   claim if result is some(recording) {
-    identical(@cup(), cup_after(recording.start, recording.hands))
+    identical(@cup(), cup_after(recording.milk, recording.start, recording.hands))
   }
 
   claim @last_served == if result is none { old @last_served } else { result }
@@ -130,7 +131,7 @@ fn Practice.step_her_cup(edit self, now: Hand) {
 
 // The replay starts over with her, so that she can keep time with it.
 fn Practice.begin(edit self, start: Hand) {
-  @stage = :pouring(Attempt(start))
+  @stage = :pouring(Attempt(start, ledger.most_milk))
   @replay = Replay(@replay.recording)
   @dry_ticks = 0
 }

@@ -1,6 +1,7 @@
-// The pours that the ticket for the card describes.
+// The pours that the tickets for the card and for the milk describe.
 import ./lessons { Lesson }
 import ./pour/hand { Grip, Hand, Offset }
+import ./pour/ledger { Milk }
 import ./pour/replay { Recording }
 
 const round_ticks = 300
@@ -30,3 +31,6 @@ pub fn lopsided_heart() -> Recording {
   stroke = List.filled_by(71, tick => Hand { x: 200, y: -350 + 1150 * tick / 70, grip: :high })
   served(heart_hands()[..round_ticks] + pause + stroke)
 }
+
+// Heart's movements, with this much in the pitcher.
+pub fn heart_with(milk: Milk) -> Recording { Recording { ..Lesson.heart.recording(), milk } }

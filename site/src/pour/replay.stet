@@ -2,15 +2,16 @@
 import json { Json }
 import ./cup { Cup }
 import ./hand { Hand }
+import ./ledger { Milk }
 
-// `hands` has one for each tick.
-pub data Recording { start: Hand, hands: List<Hand> }
-pub Recording is Json
+// `hands` has one for each tick. A pour that was saved without its `milk` had 180 ml.
+pub data Recording { start: Hand, hands: List<Hand>, milk: Milk = 180 }
+pub Recording is Json { omits_defaults = true }
 
 // The cup that these movements make. An Attempt and a Replay are both proved to hold this one.
-pub spec fn cup_after(start: Hand, hands: [Hand]) -> Cup {
-  if hands.is_empty() { return Cup(start.place()) }
-  stepped(cup_after(start, hands[..hands.size - 1]), hands[hands.size - 1])
+pub spec fn cup_after(milk: Milk, start: Hand, hands: [Hand]) -> Cup {
+  if hands.is_empty() { return Cup(start.place(), milk) }
+  stepped(cup_after(milk, start, hands[..hands.size - 1]), hands[hands.size - 1])
 }
 
 pub fn stepped(take cup: Cup, hand: Hand) -> Cup {
@@ -20,14 +21,15 @@ pub fn stepped(take cup: Cup, hand: Hand) -> Cup {
 
 // A pour that's being made, and recorded as it goes.
 pub type Attempt { pub readonly recording: Recording, pub readonly cup: Cup }
-  claim identical(@cup, cup_after(@recording.start, @recording.hands))
+  claim identical(@cup, cup_after(@recording.milk, @recording.start, @recording.hands))
 
-pub fn Attempt.new(start: Hand) -> Attempt {
-  Attempt { recording: Recording { start, hands: [] }, cup: Cup(start.place()) }
+pub fn Attempt.new(start: Hand, milk: Milk) -> Attempt {
+  Attempt { recording: Recording { start, hands: [], milk }, cup: Cup(start.place(), milk) }
 }
 
 pub fn Attempt.step(edit self, hand: Hand) {
   claim @recording.hands == old @recording.hands + [hand]
+  claim @recording.milk == old @recording.milk
 
   @recording.hands.push(hand)
   @cup.step(hand)
@@ -40,12 +42,12 @@ pub type Replay {
   pub readonly cup: Cup,
 }
   claim @tick <= @recording.hands.size
-  claim identical(@cup, cup_after(@recording.start, @recording.hands[..@tick]))
+  claim identical(@cup, cup_after(@recording.milk, @recording.start, @recording.hands[..@tick]))
 
 pub fn Replay.new(take recording: Recording) -> Replay {
   claim result.recording == recording and result.tick == 0
 
-  Replay { recording, tick: 0, cup: Cup(recording.start.place()) }
+  Replay { recording, tick: 0, cup: Cup(recording.start.place(), recording.milk) }
 }
 
 pub fn Replay.is_over(self) -> Bool { @tick == @recording.hands.size }
@@ -61,7 +63,7 @@ pub fn Replay.step(edit self) {
 
 // The cup that a recording ends with.
 pub fn Recording.outcome(self) -> Cup {
-  claim identical(result, cup_after(@start, @hands))
+  claim identical(result, cup_after(@milk, @start, @hands))
 
   var replay = Replay(self)
   while not replay.is_over() { replay.step() }
