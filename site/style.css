@@ -26,6 +26,9 @@ main {
 main > header { grid-column: 1 / -1; display: flex; align-items: center; gap: 1rem; padding-inline: 0.4rem; }
 h1 { margin: 0 auto 0 0; font-size: 1.45rem; white-space: nowrap; }
 main > header label { flex: none; margin: 0; font-size: 0.85rem; }
+.milk { display: flex; align-items: center; gap: 0.5em; white-space: nowrap; }
+.milk input { flex: 1; width: 6.5rem; min-width: 0; height: 1.75rem; min-height: 0; margin: 0; }
+.milk .amount { width: 3.2em; text-align: end; font-variant-numeric: tabular-nums; }
 .how { display: flex; flex-wrap: wrap; gap: 0 1.4em; margin: 0 auto 0 0; padding: 0; list-style: none; font-size: 0.85rem; color: var(--faint); }
 .how li { margin: 0; }
 .how b { color: var(--cream); }
@@ -188,10 +191,21 @@ button.tile { outline-offset: -2px; }
   .shelf { grid-column: 1 / 3; }
 }
 
+/* The controls leave the instructions little room, so those shrink, and then take a row of their own. */
+@media (width < 56rem) and (aspect-ratio >= 1) { .how { font-size: 0.72rem; line-height: 1.2; } }
+@media (width < 48rem) or (aspect-ratio < 1) {
+  main > header { flex-wrap: wrap; gap: 0 0.7rem; }
+  .how { order: 1; width: 100%; }
+}
+
 /* In a tall window the replay goes above her cup, and is smaller. */
 @media (aspect-ratio < 1) {
   main { grid-template: auto minmax(0, 2fr) minmax(0, 2.8fr) auto auto / minmax(0, 1fr); min-height: 47rem; }
-  main > header { flex-wrap: wrap; gap: 0 0.7rem; }
-  .how { order: 1; width: 100%; }
   .recent { justify-self: end; padding-inline: 0.5rem; border-radius: 0 0 0 0.5rem; font-size: 0.72rem; }
+}
+
+/* A phone has no room for the controls beside the title. */
+@media (width < 35.5rem) {
+  h1 { width: 100%; }
+  main > header .milk { flex: 1; min-width: 0; }
 }

@@ -5,6 +5,7 @@ import widgets/toasts
 import widgets/tooltips
 import ./card_view { TrainersCard }
 import ./marks_view { Marks }
+import ./pour/ledger { least_milk, milk_step, most_milk }
 import ./practice { Practice }
 import ./shelf
 import ./shelf_view { RecentScores, Shelf }
@@ -48,6 +49,20 @@ view Masthead() {
       <li><b>"Swipe"</b>" to pour high"</li>
       <li><b>"Lift"</b>" to stop"</li>
     </ul>
+    <label class="milk">
+      "Milk"
+      <input
+        type="range"
+        aria-label="Milk"
+        aria-valuetext="{studio.milk} ml"
+        min={least_milk}
+        max={most_milk}
+        step={milk_step}
+        value={studio.milk}
+        on.input={studio.set_milk(value)}
+      />
+      <span class="amount">"{studio.milk} ml"</span>
+    </label>
     <label>
       <input
         type="checkbox"

@@ -18,6 +18,13 @@ test "the hint follows what her milk is doing" {
   expect hint_after(edit session, Hand { x: 0, y: 0, grip: :low }, 150) == :empty
 }
 
+test "she's told when a small pitcher is empty, though the cup isn't full" {
+  var session = Practice(Lesson.heart.recording())
+  session.set_milk(60)
+  expect hint_after(edit session, Hand { x: 0, y: 0, grip: :low }, 250) == :floating
+  expect hint_after(edit session, Hand { x: 0, y: 0, grip: :low }, 20) == :empty
+}
+
 fn is_for_mouse_or_keys(text: Str) -> Bool {
   ["let go", "click", "shift", "space", "arrow"].any(word => text.lower_ascii().contains(word))
 }

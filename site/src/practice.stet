@@ -1,7 +1,7 @@
 // The two cups on the counter: hers, and the replay that's beside it.
 import ./pour/cup { Cup }
 import ./pour/hand { Hand }
-import ./pour/ledger
+import ./pour/ledger { Milk, most_milk }
 import ./pour/replay { Attempt, Recording, Replay, cup_after, stepped }
 import ./pour/surface { settling_ticks }
 
@@ -18,10 +18,13 @@ fn Stage.cup(self) -> read Cup {
   }
 }
 
-// `last_served` is the recording that `step` last returned. It's only kept in proofs.
+// `milk` is what her next cup will start with. `last_served` is the recording that `step` last
+// returned, and is only kept in proofs.
 pub type Practice {
   stage: Stage,
   pub readonly replay: Replay,
+  pub readonly milk: Milk = most_milk,
+  has_begun: Bool = false,
   dry_ticks: Int = 0,
   last_served: ProofOnly<Recording?> = proof_only(none),
 }
@@ -36,6 +39,10 @@ pub type Practice {
       and attempt.cup.surface.restless_ticks <= max(settling_ticks + 1 - @dry_ticks, 0)
   }
   claim @dry_ticks >= 0
+  // Until her first press, the pitcher on the counter has all of the milk that she has chosen.
+  claim if not @has_begun {
+    @last_served is none and @stage is :waiting(fresh) and fresh.ledger.in_pitcher == @milk * 150
+  }
 
 pub fn Practice.new(beside: Recording) -> Practice {
   Practice { stage: :waiting(Cup(hand.resting.place())), replay: Replay(beside) }
@@ -52,6 +59,18 @@ pub fn Practice.play(edit self, recording: Recording) {
   @replay = Replay(recording)
 }
 
+pub fn Practice.set_milk(edit self, milk: Milk) {
+  claim @milk == milk
+  claim identical(self, Practice { ..old self, milk, stage: @stage })
+
+  // No milk is added to, or taken from, a cup that she's pouring or has served.
+  claim if old @is_pouring() or old @last_served is not none { identical(@stage, old @stage) }
+
+  if milk == @milk { return }
+  @milk = milk
+  if not @has_begun { @stage = :waiting(@stage.cup().refilled(milk)) }
+}
+
 // Moves both cups on by a tick. If that ends her attempt, this returns its recording.
 pub fn Practice.step(edit self, held: Hand?) -> Recording? {
   // No attempt ends without handing over its recording, which makes the very cup that's left.
@@ -66,7 +85,8 @@ pub fn Practice.step(edit self, held: Hand?) -> Recording? {
   spec is_pressing = held is some(hers) and hers.grip == :low
   spec begins =
     not old @is_pouring() and is_pressing and held is some(over) and over.place().length() < 1
-  claim if begins { @is_pouring() and @cup().ledger.in_pitcher == 27_000 }
+  claim if begins { @is_pouring() and @cup().ledger.in_pitcher == @milk * 150 }
+  claim @milk == old @milk
   claim if not old @is_pouring() and not begins {
     not @is_pouring() and @cup().has_same_milk(old @cup())
   }
@@ -131,7 +151,8 @@ fn Practice.step_her_cup(edit self, now: Hand) {
 
 // The replay starts over with her, so that she can keep time with it.
 fn Practice.begin(edit self, start: Hand) {
-  @stage = :pouring(Attempt(start, ledger.most_milk))
+  @stage = :pouring(Attempt(start, @milk))
+  @has_begun = true
   @replay = Replay(@replay.recording)
   @dry_ticks = 0
 }

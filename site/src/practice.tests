@@ -77,3 +77,24 @@ test "the pitcher is put aside when she leaves the cup, and comes back without a
   _ = hold(edit practice, pressed, 40)
   expect practice.is_pouring() and practice.cup().ledger.spilled == 0
 }
+
+test "before her first cup, the pitcher is refilled where it is" {
+  var practice = Practice(Lesson.heart.recording())
+  _ = hold(edit practice, Hand { ..pressed, grip: :high }, 30)
+  held = copy practice.cup().pitcher
+  practice.set_milk(100)
+  expect practice.cup().ledger.in_pitcher == 15_000 and practice.cup().pitcher == held
+}
+
+test "a cup that's being poured or has been served keeps its milk, and the next has the new amount" {
+  var practice = Practice(Lesson.heart.recording())
+  practice.set_milk(100)
+  _ = hold(edit practice, pressed, 40)
+  practice.set_milk(60)
+  served = hold(edit practice, none, 300)
+  practice.set_milk(70)
+  expect served[0].milk == 100 and practice.cup().ledger == served[0].outcome().ledger
+
+  _ = hold(edit practice, pressed, 1)
+  expect practice.cup().ledger.in_pitcher == 10_500 and practice.replay.cup.ledger.milk == 180
+}

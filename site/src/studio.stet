@@ -12,6 +12,7 @@ import ./lessons { Lesson }
 import ./measures { Measures }
 import ./portrait { Portrait }
 import ./pour/hand { ticks_per_second }
+import ./pour/ledger { Milk, most_milk }
 import ./pour/replay { Recording }
 import ./practice { Practice }
 import ./shelf { Choice }
@@ -35,6 +36,7 @@ pub var hint = Hint.begin
 pub var advice = ""
 pub var shows_guide = true
 pub var is_slow = false
+pub var milk: Milk = most_milk
 
 // The pour that's being replayed, and its recording until the next frame starts playing it.
 pub var chosen = Choice.lesson(:heart)
@@ -83,6 +85,8 @@ pub fn set_slow(is_on: Bool) {
   @is_slow = is_on
   if is_on { @has_been_slow = true }
 }
+
+pub fn set_milk(ml: Milk) { @milk = ml }
 
 pub fn choose(choice: Choice) {
   @is_touring = false
@@ -188,6 +192,7 @@ fn run_tick(edit session: Practice) {
 
   claim shelf.add.calls.size <= 1
 
+  session.set_milk(@milk)
   if not session.is_pouring() { @has_been_slow = @is_slow }
   if session.step(@input.next_hand()) is some(recording) {
     serve(recording, Portrait(session.cup().surface), Measures(recording, session.cup()))

@@ -1,3 +1,5 @@
+import ./ticket_pours { heart_with }
+
 // The figures for the pitcher, below, on top and spilled, once this many specks have landed.
 fn figures(below: Int, on_top: Int, spilled: Int, ml: ledger.Milk = 180) -> [Int; 4] {
   var milk = Ledger(ml)
@@ -38,4 +40,9 @@ test "a pitcher that's emptied into the cup shows no spill, and nothing left" {
   expect figures(301, 8698, 0, ml: 60) == [1, 20, 579, 0]
   expect figures(301, 8699, 0, ml: 60) == [0, 21, 579, 0]
   expect figures(0, 9000, 0, ml: 60) == [0, 0, 600, 0]
+}
+
+test "Heart's movements leave 19.2 of 100 ml" {
+  expect Tally.of(heart_with(100).outcome().ledger)
+    == Tally { in_pitcher: 192, below: 119, on_top: 689, spilled: 0 }
 }
