@@ -71,6 +71,16 @@ pub fn Card.first_failed(self) -> Check? {
   Check.all.first_where(check => not @passes(check))
 }
 
+// Whether Stroke fails only on its length.
+pub fn Card.has_short_stroke(self) -> Bool {
+  claim result == is_only_too_short(@hers, @model)
+
+  @hers.movements.stroke is some(hers)
+    and @model.movements.stroke is some(model)
+    and is_aligned(hers.way(), model.way())
+    and not is_long_enough(hers, model)
+}
+
 fn is_long_enough(hers: Stroke, model: Stroke) -> Bool {
   hers.way().length_squared() * 16 >= model.way().length_squared() * 9
 }
@@ -152,6 +162,13 @@ spec fn is_like(got: Stroke, wanted: Stroke) -> Bool {
   (wanted_x, wanted_y) = (wanted.to.x - wanted.from.x, wanted.to.y - wanted.from.y)
   16 * (x * x + y * y) >= 9 * (wanted_x * wanted_x + wanted_y * wanted_y)
     and is_within_20_degrees(x, y, wanted_x, wanted_y)
+}
+
+spec fn is_only_too_short(hers: Measures, model: Measures) -> Bool {
+  hers.movements.stroke is some(got)
+    and model.movements.stroke is some(wanted)
+    and not is_like(got, wanted)
+    and is_within_20_degrees(got.way().x, got.way().y, wanted.way().x, wanted.way().y)
 }
 
 spec fn is_within_20_degrees(x: Int, y: Int, other_x: Int, other_y: Int) -> Bool {

@@ -44,6 +44,7 @@ fn figure(judged: Card, check: Check) -> Text {
 
 fn gap(judged: Card, check: Check) -> Text? {
   match check {
+    :stroke if judged.has_short_stroke() => "too short"
     :stroke => {
       (hers, model) =
         ((try judged.hers.movements.stroke).way(), (try judged.model.movements.stroke).way())
@@ -108,7 +109,7 @@ fn on_stroke(judged: Card) -> Text? {
   hers = (judged.hers.movements.stroke
     else return "Lift the spout and stroke {wanted} through the foam.").way()
 
-  if is_aligned(hers, model) {
+  if judged.has_short_stroke() {
     return "Make your stroke longer, by carrying it further {wanted}."
   }
 

@@ -2,7 +2,7 @@ import ./lessons { Lesson }
 import ./made_up { pour }
 import ./old_pours { OldPour }
 import ./pour/replay { Recording }
-import ./ticket_pours { blob, hasty_heart, heart_to_the_right, lopsided_heart }
+import ./ticket_pours { blob, hasty_heart, heart_to_the_right, lopsided_heart, short_stroked_heart }
 
 fn beside(lesson: Lesson, hers: Recording) -> Card {
   Card { hers: Measures.of(hers), model: Measures.of(lesson.recording()) }
@@ -40,6 +40,24 @@ test "a lopsided heart is told to stroke further left" {
     == "Stroke further to the left of the screen, to split the foam as the model does."
   expect figures(judged, :balance) == ["64% left", "50% left", ""]
   expect figures(judged, :stroke) == ["46 mm ↓", "39 mm ↓", "0° off"]
+}
+
+test "a stroke of 20 mm is headed too short, and she's told to make it longer" {
+  judged = beside(:heart, short_stroked_heart())
+  expect sentence(judged) == "Make your stroke longer, by carrying it further down."
+  expect figures(judged, :stroke) == ["20 mm ↓", "39 mm ↓", "too short"]
+}
+
+test "a stroke is headed by its direction unless it fails only on its length" {
+  (way, heading) = each(
+    ((0, 749), "too short"),
+    ((0, 750), "0° off"),
+    ((181, 500), "too short"),
+    ((182, 500), ">20° off"),
+    ((0, -200), "180° off"),
+  )
+
+  expect on(Card { hers: pour(stroke: way), model: pour() }, :stroke).gap == heading
 }
 
 test "a heart beside Tulip is told to pour more rounds" {

@@ -32,5 +32,11 @@ pub fn lopsided_heart() -> Recording {
   served(heart_hands()[..round_ticks] + pause + stroke)
 }
 
+// Heart's round, and then a stroke of 20 mm straight down from there.
+pub fn short_stroked_heart() -> Recording {
+  stroke = List.filled_by(41, tick => Hand { x: 0, y: -180 + 500 * tick / 40, grip: :high })
+  served(heart_hands()[..round_ticks] + stroke)
+}
+
 // Heart's movements, with this much in the pitcher.
 pub fn heart_with(milk: Milk) -> Recording { Recording { ..Lesson.heart.recording(), milk } }
