@@ -2,6 +2,7 @@
 import ./measures { Foam, Measures, leftward_of }
 import ./movements { Stroke, Way, per_mm }
 import ./pour/ledger { specks_per_ml }
+import ./pour/replay { Recording }
 
 // They're in the order that a trainer would bring them up.
 pub table Check | title: Str | limit: Str {
@@ -69,6 +70,21 @@ pub fn Card.first_failed(self) -> Check? {
   }
 
   Check.all.first_where(check => not @passes(check))
+}
+
+// Whether the first thing to change is the milk that she starts with.
+pub fn Card.needs_more_milk(self) -> Bool {
+  spec lacks_foam = @first_failed() == :foam and 100 * @hers.on_top() < 85 * @model.on_top()
+  spec lacks_stroke = @first_failed() == :stroke
+    and (@hers.movements.stroke is none or is_only_too_short(@hers, @model))
+  claim result == (@hers.ran_dry and (lacks_foam or lacks_stroke))
+
+  if not @hers.ran_dry { return false }
+  match @first_failed() else return false {
+    :foam => @hers.on_top() < @model.on_top()
+    :stroke => @hers.movements.stroke is none or @has_short_stroke()
+    else => false
+  }
 }
 
 // Whether Stroke fails only on its length.
@@ -194,4 +210,11 @@ pub proof fn what_she_leaves_out_costs_her(card: Card) {
   require card.model.foam is not none and card.model.movements.stroke is not none
   claim if card.hers.movements.stroke is none { card.score() <= 5 }
   claim if card.hers.foam is none { card.score() <= 4 }
+}
+
+// She's never told to start with more if she had milk left, or more than the cup has room for.
+pub proof fn more_milk_is_only_advised_if_it_ran_short(recording: Recording, model: Measures) {
+  claim if Card { hers: Measures.of(recording), model }.needs_more_milk() {
+    recording.milk <= 150 and recording.outcome().ledger.in_pitcher == 0
+  }
 }

@@ -13,6 +13,7 @@ pub fn pour(
   stroke: (Int, Int)? = (0, 1000),
   at: (Int, Int) = (0, 0),
   on_left: Int? = none,
+  ran_dry: Bool = false,
 ) -> Measures {
   Measures {
     movements: Movements {
@@ -28,5 +29,6 @@ pub fn pour(
     spilled,
     widest_puddle: if spilled == 0 { none } else { Point { x: 1140, y: 0 } },
     is_full: false,
+    ran_dry,
   }
 }

@@ -16,6 +16,7 @@ pub data Measures {
   spilled: Specks,
   widest_puddle: Point?,
   is_full: Bool,
+  ran_dry: Bool,
 }
 
 // This pours the whole recording, which takes a moment.
@@ -25,6 +26,7 @@ pub fn Measures.new(recording: Recording, cup: Cup) -> Measures {
   // So a pour's measures depend on nothing but its recording.
   proved require identical(cup, cup_after(recording.milk, recording.start, recording.hands))
   claim result.spilled == cup.ledger.spilled and result.on_top() == cup.ledger.on_top
+  claim result.ran_dry == (cup.ledger.in_pitcher == 0)
 
   made = Movements.of(recording)
   Measures {
@@ -33,6 +35,7 @@ pub fn Measures.new(recording: Recording, cup: Cup) -> Measures {
     spilled: cup.ledger.spilled,
     widest_puddle: cup.puddles.max_by(puddle => puddle.specks).map(puddle => Point.near(puddle.at)),
     is_full: cup.ledger.is_cup_full(),
+    ran_dry: cup.ledger.in_pitcher == 0,
   }
 }
 

@@ -1,7 +1,7 @@
 // The Milk control, on the page.
 import test_tabs { BrowserTab, css, role }
 import ./viewing {
-  color_from_side, her_cup, her_figures, is_foam, look, open_page, pass_time, pour_heart, pour_low,
+  color_from_side, finish_heart, her_cup, her_figures, is_foam, look, open_page, pass_time, pour_heart, pour_low,
   replay_figures, serve,
 }
 
@@ -102,4 +102,17 @@ test "a new amount waits for her next cup if one is being poured or is on the co
 
   pour_low(tab, 0.0, 0.0, 200ms)
   expect her_figures(tab).sum() == 700
+}
+
+test "when 60 ml runs out, she's told so at once, and again by her card" {
+  set_time_limit(10m)
+  tab = open_page()
+  choose_milk(tab, 60)
+  pour_low(tab, 0.0, -0.18, 5s)
+  expect tab.texts(css(".hers hgroup p")) == ["The pitcher is empty. Let go to serve."]
+  expect her_figures(tab) == [0, 21, 579, 0]
+
+  finish_heart(tab)
+  expect tab.texts(css(".score, .sentence")) == ["3 of 7", "You ran out of milk, so start with more."]
+  expect tab.texts(css(".foam .her-figure, .grade")) == ["You 57.9 ml", "Heart 3 of 7"]
 }

@@ -80,6 +80,8 @@ fn along_axis(way: Way, at_zero: Heading) -> Text {
 // ## The sentence
 
 pub fn sentence(judged: Card) -> Text {
+  if judged.needs_more_milk() { return "You ran out of milk, so start with more." }
+
   Card { hers, model } = judged
   match judged.first_failed() else return "Every check passes, so pour your next the same way." {
     :spill if hers.is_full => "Stop the milk sooner, before the cup runs over."

@@ -2,7 +2,9 @@ import ./lessons { Lesson }
 import ./made_up { pour }
 import ./old_pours { OldPour }
 import ./pour/replay { Recording }
-import ./ticket_pours { blob, hasty_heart, heart_to_the_right, lopsided_heart, short_stroked_heart }
+import ./ticket_pours {
+  blob, emptied, hasty_heart, heart_to_the_right, heart_with, lopsided_heart, short_stroked_heart,
+}
 
 fn beside(lesson: Lesson, hers: Recording) -> Card {
   Card { hers: Measures.of(hers), model: Measures.of(lesson.recording()) }
@@ -58,6 +60,53 @@ test "a stroke is headed by its direction unless it fails only on its length" {
   )
 
   expect on(Card { hers: pour(stroke: way), model: pour() }, :stroke).gap == heading
+}
+
+const ran_out = "You ran out of milk, so start with more."
+
+test "80 ml runs out near the end of Heart's stroke, and nothing is said of it" {
+  judged = beside(:heart, heart_with(80))
+  expect judged.hers.ran_dry and figures(judged, :stroke) == ["34 mm ↓", "39 mm ↓", "0° off"]
+  expect sentence(judged) == "Every check passes, so pour your next the same way."
+}
+
+test "with 70 ml she has none for the stroke, and is told that she ran out" {
+  judged = beside(:heart, heart_with(70))
+  expect sentence(judged) == ran_out and figures(judged, :stroke) == ["no stroke", "39 mm ↓", ""]
+}
+
+test "with 60 ml she has too little for the round, and is told that she ran out" {
+  judged = beside(:heart, heart_with(60))
+  expect sentence(judged) == ran_out and figures(judged, :foam) == ["57.9 ml", "68.9 ml", ""]
+}
+
+test "160 ml runs over by 10, and she's told to stop sooner though her pitcher is empty" {
+  set_time_limit(120s)
+  judged = beside(:heart, emptied(160))
+  expect judged.hers.ran_dry and figures(judged, :spill) == ["10.0 ml", "0.0 ml", ""]
+  expect sentence(judged) == "Stop the milk sooner, before the cup runs over."
+}
+
+test "an empty pitcher is blamed for too little foam, and for a missing or short stroke" {
+  hers = each(pour(specks: 849), pour(specks: 0), pour(stroke: none), pour(stroke: (0, 749)))
+  expect told(hers) != ran_out and told(Measures { ..hers, ran_dry: true }) == ran_out
+  expect told(hers, pour(ran_dry: true)) == told(hers)
+}
+
+test "an empty pitcher changes no other sentence" {
+  hers = each(
+    pour(),
+    pour(spilled: 76, specks: 849),
+    pour(rounds: 2, specks: 849),
+    pour(specks: 1151, stroke: none),
+    pour(turns: 3, stroke: none),
+    pour(stroke: (182, 500)),
+    pour(stroke: (0, -1000)),
+    pour(specks: 850, at: (76, 0)),
+    pour(on_left: 800),
+  )
+
+  expect told(Measures { ..hers, ran_dry: true }) == told(hers)
 }
 
 test "a heart beside Tulip is told to pour more rounds" {

@@ -40,3 +40,8 @@ pub fn short_stroked_heart() -> Recording {
 
 // Heart's movements, with this much in the pitcher.
 pub fn heart_with(milk: Milk) -> Recording { Recording { ..Lesson.heart.recording(), milk } }
+
+// A low hold over the middle, for longer than any pitcher lasts.
+pub fn emptied(milk: Milk) -> Recording {
+  Recording { ..served(List.filled(800, Hand { x: 0, y: 0, grip: :low })), milk }
+}

@@ -10,6 +10,8 @@ pub Recording is Json { omits_defaults = true }
 
 // The cup that these movements make. An Attempt and a Replay are both proved to hold this one.
 pub spec fn cup_after(milk: Milk, start: Hand, hands: [Hand]) -> Cup {
+  claim result.ledger.milk == milk
+
   if hands.is_empty() { return Cup(start.place(), milk) }
   stepped(cup_after(milk, start, hands[..hands.size - 1]), hands[hands.size - 1])
 }
