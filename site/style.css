@@ -209,3 +209,16 @@ button.tile { outline-offset: -2px; }
   h1 { width: 100%; }
   main > header .milk { flex: 1; min-width: 0; }
 }
+
+/* On a phone her cup comes first, since a finger needs room, and the page scrolls to the checks and
+   the shelf. The stations share the height that leaves the card's sentence in sight. */
+@media (width < 30rem) and (aspect-ratio < 1) {
+  main {
+    --room: calc(max(100svh, 40rem) - 10.5rem);
+    grid-template-rows: auto minmax(min(13rem, 0.38 * var(--room)), 1fr) min(70vw + 4rem, 0.62 * var(--room)) auto auto;
+    height: auto;
+    min-height: 100svh;
+  }
+
+  .hers .side-view { width: clamp(22cqw, 100cqw - (100cqh - 4rem), 39cqw); }
+}

@@ -1,9 +1,12 @@
-import test_tabs { BrowserTab, becomes_true, css, role }
+import test_tabs { BrowserTab, becomes_true, css, open_blank_tab, role }
 import ./viewing {
-  her_cup, to_pixels, open_page, pass_time, pour_heart, pour_low, replay_cup, serve, stop_pouring,
+  her_cup, is_crema, look, move_to, to_pixels, open_page, pass_time, pour_heart, pour_low,
+  replay_cup, serve, stop_pouring,
 }
 
 with test_tabs
+
+const screens = [(1280, 720), (900, 640), (768, 1024), (390, 800), (360, 640), (800, 390)]
 
 fn lead(tab: BrowserTab) -> List<Text> { tab.texts(css(".score, .sentence")) }
 
@@ -52,7 +55,6 @@ test "the sentence stays during her next pour, and gives way to that cup's" {
 
 test "on any screen, the card neither moves a cup nor covers one, and its figures fit" {
   set_time_limit(10m)
-  screens = [(1280, 720), (900, 640), (768, 1024), (390, 800), (360, 640), (800, 390)]
   pictures = [replay_cup, her_cup].map(cup => role(:img, cup))
   tab = open_page()
   before = screens.map(((width, height)) => {
@@ -76,6 +78,59 @@ test "on any screen, the card neither moves a cup nor covers one, and its figure
 
     sentence = tab.bounding_box(css(".sentence"))
     expect box.y <= sentence.y and sentence.y + sentence.height <= F64(height)
+  }
+}
+
+test "on a phone her cup is 180 px across, and its side view and the sentence are in sight" {
+  set_time_limit(10m)
+  tab = open_blank_tab()
+  tab.add_gpu()
+  if each(true, false) { tab.add_touch_screen() }
+  tab.resize(390, 800)
+  tab.set_frame_rate(15)
+  tab.visit("/")
+  tab.set_gpu_drawing(false)
+  pour_low(tab, 0.0, -0.18, 500ms)
+  serve(tab)
+
+  // The coffee is measured in the picture, and has the rim just beyond it.
+  (cup, (x, y)) = (role(:img, her_cup), to_pixels(tab, her_cup, 0.0, 0.0))
+  look(tab)
+  for side in [-1.0, 1.0] {
+    expect is_crema(tab.color_at(cup, x + side * 76.0, y))
+    expect tab.color_at(cup, x + side * 95.0, y).b > 190
+  }
+
+  expect to_pixels(tab, her_cup, 1.0, 0.0).0 - x >= 90.0
+  expect tab.bounding_box(css(".hers .side-view")).width >= 100.0
+  for part in [".milk", ".replay .side-view", ".hers .side-view", ".hers .cup", ".sentence"] {
+    box = tab.bounding_box(css(part))
+    expect box.x >= 0.0 and box.x + box.width <= 390.0
+    expect box.y >= 0.0 and box.y + box.height <= 800.0
+  }
+
+  tab.click("Pour 1")
+  expect tab.texts(css(".replay h2")) == ["Pour 1"]
+}
+
+test "a stroke of 20 mm is headed too short, which fits its tile on any screen" {
+  set_time_limit(10m)
+  tab = open_page()
+  pour_low(tab, 0.0, -0.18, 5s)
+  tab.pointer_up()
+  for y in [-0.18, -0.05, 0.07, 0.2, 0.32] {
+    move_to(tab, 0.0, y)
+    pass_time(tab, 140ms)
+  }
+
+  tab.key_down("shift")
+  pass_time(tab, 2200ms)
+  expect failed(tab)[0] == "Stroke"
+  expect tab.texts(css(".stroke .gap, .stroke .her-figure")) == ["too short", "You 20 mm ↓"]
+  expect lead(tab)[1] == "Make your stroke longer, by carrying it further down."
+  for (width, height) in screens {
+    tab.resize(width, height)
+    expect not tab.overflows_horizontally(css(".tile.stroke"))
   }
 }
 
