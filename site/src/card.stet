@@ -214,7 +214,9 @@ pub proof fn what_she_leaves_out_costs_her(card: Card) {
 
 // She's never told to start with more if she had milk left, or more than the cup has room for.
 pub proof fn more_milk_is_only_advised_if_it_ran_short(recording: Recording, model: Measures) {
-  claim if Card { hers: Measures.of(recording), model }.needs_more_milk() {
-    recording.milk <= 150 and recording.outcome().ledger.in_pitcher == 0
+  claim if Measures.of(recording) returns hers {
+    if Card { hers, model }.needs_more_milk() {
+      recording.milk <= 150 and recording.outcome().ledger.in_pitcher == 0
+    }
   }
 }

@@ -1,8 +1,8 @@
 // The Milk control, on the page.
 import test_tabs { BrowserTab, css, role }
 import ./viewing {
-  color_from_side, finish_heart, her_cup, her_figures, is_foam, look, open_page, pass_time, pour_heart, pour_low,
-  replay_figures, serve,
+  color_from_side, finish_heart, her_cup, her_figures, is_foam, look, open_page, pass_time,
+  pour_heart, pour_low, replay_figures, serve,
 }
 
 with test_tabs
@@ -113,6 +113,7 @@ test "when 60 ml runs out, she's told so at once, and again by her card" {
   expect her_figures(tab) == [0, 21, 579, 0]
 
   finish_heart(tab)
-  expect tab.texts(css(".score, .sentence")) == ["3 of 7", "You ran out of milk, so start with more."]
+  expect tab.texts(css(".score, .sentence"))
+    == ["3 of 7", "You ran out of milk, so start with more."]
   expect tab.texts(css(".foam .her-figure, .grade")) == ["You 57.9 ml", "Heart 3 of 7"]
 }

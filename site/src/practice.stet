@@ -86,6 +86,7 @@ pub fn Practice.step(edit self, held: Hand?) -> Recording? {
   spec begins =
     not old @is_pouring() and is_pressing and held is some(over) and over.place().length() < 1
   claim if begins { @is_pouring() and @cup().ledger.in_pitcher == @milk * 150 }
+  claim @cup().ledger.milk == if begins { @milk } else { old @cup().ledger.milk }
   claim @milk == old @milk
   claim if not old @is_pouring() and not begins {
     not @is_pouring() and @cup().has_same_milk(old @cup())

@@ -10,8 +10,6 @@ pub Recording is Json { omits_defaults = true }
 
 // The cup that these movements make. An Attempt and a Replay are both proved to hold this one.
 pub spec fn cup_after(milk: Milk, start: Hand, hands: [Hand]) -> Cup {
-  claim result.ledger.milk == milk
-
   if hands.is_empty() { return Cup(start.place(), milk) }
   stepped(cup_after(milk, start, hands[..hands.size - 1]), hands[hands.size - 1])
 }
@@ -24,6 +22,7 @@ pub fn stepped(take cup: Cup, hand: Hand) -> Cup {
 // A pour that's being made, and recorded as it goes.
 pub type Attempt { pub readonly recording: Recording, pub readonly cup: Cup }
   claim identical(@cup, cup_after(@recording.milk, @recording.start, @recording.hands))
+  claim @cup.ledger.milk == @recording.milk
 
 pub fn Attempt.new(start: Hand, milk: Milk) -> Attempt {
   Attempt { recording: Recording { start, hands: [], milk }, cup: Cup(start.place(), milk) }
@@ -45,6 +44,7 @@ pub type Replay {
 }
   claim @tick <= @recording.hands.size
   claim identical(@cup, cup_after(@recording.milk, @recording.start, @recording.hands[..@tick]))
+  claim @cup.ledger.milk == @recording.milk
 
 pub fn Replay.new(take recording: Recording) -> Replay {
   claim result.recording == recording and result.tick == 0
@@ -66,6 +66,7 @@ pub fn Replay.step(edit self) {
 // The cup that a recording ends with.
 pub fn Recording.outcome(self) -> Cup {
   claim identical(result, cup_after(@milk, @start, @hands))
+  claim result.ledger.milk == @milk
 
   var replay = Replay(self)
   while not replay.is_over() { replay.step() }
