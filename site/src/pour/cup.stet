@@ -149,11 +149,15 @@ pub fn Cup.step(edit self, hand: Hand) {
 
 fn Cup.fall(edit self) {
   claim identical(@falling, (old @falling).map(drop => drop.a_tick_later()))
+  claim identical(@sinking, (old @sinking).map(drop => drop.a_tick_later()).filter(is_unmixed))
 
   for edit drop in @falling { drop.age += 1 }
   for edit drop in @sinking { drop.age += 1 }
-  @sinking.retain(drop => drop.age - drop.fall_ticks < mixing_ticks)
+  prove identical(@sinking, (old @sinking).map(drop => drop.a_tick_later()))
+  @sinking.retain(is_unmixed)
 }
+
+fn is_unmixed(drop: Drop) -> Bool { drop.age - drop.fall_ticks < mixing_ticks }
 
 fn Cup.land_all(edit self, edit floated: Impact, edit dived: Impact) {
   claim is_permutation(@falling, (old @falling).filter(drop => not drop.has_landed()))
@@ -166,6 +170,13 @@ fn Cup.land_all(edit self, edit floated: Impact, edit dived: Impact) {
     is_permutation(order, (old @falling).filter(drop => drop.has_landed()))
       and has_gained(@ledger, old @ledger, fates_by_rule(order, old @surface, old @ledger.in_cup()))
   }
+
+  // They land just as they would from a full pitcher.
+  spec start = ((old self).topped_up(), old floated, old dived)
+  claim identical(
+    (@topped_up(), floated, dived),
+    after_landings(start, old @falling.size - @falling.size),
+  )
 
   claim if old @falling.is_empty() {
     identical(self, old self) and identical(floated, old floated) and identical(dived, old dived)
@@ -182,9 +193,12 @@ fn Cup.land_all(edit self, edit floated: Impact, edit dived: Impact) {
       fates_by_rule(landed, old @surface, old @ledger.in_cup()),
     )
     invariant @ledger.in_pitcher == old @ledger.in_pitcher - landed.size
+    invariant identical((@topped_up(), floated, dived), after_landings(start, landed.size))
 
     spec landed = landed + [@falling[index]]
+    spec next = with_one_landed((@topped_up(), floated, dived))
     @land(index, edit floated, edit dived)
+    prove identical((@topped_up(), floated, dived), next)
   }
 
   proof sorted_out(old @falling, @falling, landed)
@@ -244,4 +258,22 @@ fn Cup.fate_of(self, drop: Drop) -> Fate {
   } else {
     :spills
   }
+}
+
+// ## For the proof in any_amount.stet. The page never calls these.
+
+// This cup, as if its pitcher had started full.
+pub fn Cup.topped_up(self) -> Cup { Cup { ..self, ledger: @ledger.topped_up() } }
+
+spec fn after_landings(start: (Cup, Impact, Impact), count: Int) -> (Cup, Impact, Impact) {
+  if count <= 0 { start } else { with_one_landed(after_landings(start, count - 1)) }
+}
+
+fn with_one_landed(take before: (Cup, Impact, Impact)) -> (Cup, Impact, Impact) {
+  var cup = before.0, floated = before.1, dived = before.2
+  if cup.falling.find_where(drop => drop.has_landed()) is some(index) {
+    cup.land(index, edit floated, edit dived)
+  }
+
+  (cup, floated, dived)
 }

@@ -35,6 +35,11 @@ pub fn Ledger.new(milk: Milk = most_milk) -> Ledger {
   Ledger { milk, in_pitcher: milk * specks_per_ml }
 }
 
+// The same milk poured from a full pitcher. It's only used in proofs.
+pub fn Ledger.topped_up(self) -> Ledger {
+  Ledger { ..self, milk: most_milk, in_pitcher: full_pitcher - @landed() }
+}
+
 pub fn Ledger.in_cup(self) -> Int { @below + @on_top }
 
 pub fn Ledger.landed(self) -> Int { @in_cup() + @spilled }
