@@ -50,7 +50,7 @@ If the model has no stroke, Stroke and Balance pass, and if it has no foam, Foam
 
 If your pitcher ran dry, and the first check that failed is too little Foam, or a Stroke that's missing or only too short, you're told that you ran out of milk and should start with more. A Stroke that fails only on its length is headed "too short", and any other by how far its direction is off.
 
-The card leads with the score, and one sentence on the first check that failed, which stays during your next pour. Picking another replay judges the cup on the counter afresh. Point at, tap or focus Wiggle, Stroke, Place or Balance to see what was measured, drawn on your cup in red for your pour and in teal for the model's. The card has its own part of the page, so it never covers a pattern or moves a cup. On a phone of 390 by 800, your cup is at least 180 px across, with its side view and the sentence in sight, and the page scrolls to reach the rest. How alike the two patterns look is in small print above your cup.
+The card leads with the score, and one sentence on the first check that failed, which stays during your next pour. Picking another replay judges the cup on the counter afresh. Point at, tap or focus Wiggle, Stroke, Place or Balance to see what was measured, drawn on your cup in red for your pour and in teal for the model's. The card has its own part of the page, so it never covers a pattern or moves a cup. On a phone of 390 by 800, your cup is at least 180 px across, with its side view and the sentence in sight, and the page scrolls to reach the rest. The side view gives up some width for that. How alike the two patterns look is in small print above your cup.
 
 Where the ticket left a choice:
 
@@ -71,8 +71,8 @@ Pours count in the order that they were served, in whichever tab, and Undo puts 
 
 ## Limits
 
-- **The physics can't change.** A saved pour holds only the hand's movements, and must always replay as it did. Tests refuse a change that would alter one.
-- **The pitcher can drip at the rim.** Coming back from rest to the cup's right edge, it spills up to six specks, which make a small puddle while Spilled shows 0.0.
+- **The physics can't change.** A saved pour holds only its milk and the hand's movements, and must always replay as it did. Tests refuse a change that would alter one.
+- **The pitcher can drip at the rim.** Coming back from rest to the cup's right edge, it spills up to six specks, which make a small puddle while Spilled shows 0.0, or up to 0.2 once the pitcher is empty.
 - **The spout rests at only two heights,** 8 mm and 80 mm. So the foam beneath decides a speck's fate for just the few ticks in between.
 - **A saved pour has no checksum.** One whose numbers have been altered, and are still valid, replays as another cup or counts with another score, with no warning.
 
@@ -82,11 +82,18 @@ Pours count in the order that they were served, in whichever tab, and Undo puts 
 
 Proved:
 
-- What's in the pitcher, below the surface, on top and spilled always totals 180 ml. A speck in the air counts as the pitcher's until it lands. "On top" is exactly the number of specks on the surface, and "spilled" the number in the puddles.
+- What's in the pitcher, below the surface, on top and spilled always totals what the pitcher started with, which is 60 to 180 ml in steps of 10. A speck in the air counts as the pitcher's until it lands. "On top" is exactly the number of specks on the surface, and "spilled" the number in the puddles.
 - The cup never holds over 150 ml, and milk that has floated, dived or spilled stays so.
-- Rounded for the page, the four figures still total 180.0, none is off by as much as 0.3 ml, and none runs backward. A place that has no milk shows 0.0, and the pitcher shows 0.0 only when it's empty. The other three are rounded down, and the remainder is shown in the pitcher, or as spilled once that's empty.
+- Rounded for the page, the four figures still total that amount, none is off by as much as 0.3 ml, and none runs backward. A place that has no milk shows 0.0, and the pitcher shows 0.0 only when it's empty. The other three are rounded down, and the remainder is shown in the pitcher, or as spilled once that's empty, or as below if nothing was spilled either.
+- Each cup starts with the amount that was last set, and setting another doesn't touch a cup that's being poured or has been served.
 
-Putting those figures on the page is only tested.
+Getting the amount from the Milk control, refilling the pitcher before your first cup, and putting those figures on the page are only tested.
+
+### Until it runs dry, any pitcher makes the same cup
+
+It's proved that for any two amounts and any movements, every speck is in the same place in both cups, and the same milk is below, on top and spilled, for as long as both pitchers have some left to pour.
+
+That 180 ml pours and scores as it did before there was a choice is only tested, by the five old pours and the lessons.
 
 ### Landing speed and the foam beneath decide whether a speck floats
 
@@ -113,7 +120,7 @@ The proofs stop at the shelf, and compare pours within one version of the page. 
 - A cup is served about two seconds after the milk stops, or half a second after its tab is hidden. The browser asks before you leave one that isn't served. If you leave anyway, or the browser is killed, that cup is lost.
 - The browser keeps a wiggle, a high stroke, a spill and an overflow through a reload, and keeps the pours of two tabs that serve at once. If it has no room, you're told, and can still replay the pour on that visit.
 - A pour that can't be read isn't erased, and the shelf says how many there are. Damage that leaves a valid pour isn't noticed.
-- Pours that are already saved replay as they did. A recording holds only the hand's movements, so a change to the physics would change them. site/src/old_pours.tests has five such pours, and fails if a speck of their foam ends up anywhere else.
+- Pours that are already saved replay as they did. A recording holds only its milk and the hand's movements, so a change to the physics would change them. site/src/old_pours.tests has five such pours, and fails if a speck of their foam ends up anywhere else.
 
 ### A card depends only on the two pours
 
@@ -121,10 +128,11 @@ Proved:
 
 - A pour is only ever measured from its recording and the very cup that the recording makes, and its spill and foam are that cup's. The card is worked out from two such measures and nothing else, so speed and reloads have no say. Measuring and judging only read a cup, which the compiler enforces.
 - Given those measures, each check passes just when the table above says, on its limit and when either pour lacks a stroke or foam. The score is the number that pass, and the check that's picked for the sentence is the first that fails.
+- More milk is advised just when your pitcher ran dry and the first failed check is too little Foam, or a Stroke that's missing or only too short. It never is if you had milk left, or started with more than the cup's 150 ml. A stroke is found too short just when it fails on its length alone.
 - Against itself, any pour passes every check but Spill, and passes that too if it spilled at most 0.5 ml.
 - Beside a model that has foam and a stroke, a cup with no stroke scores at most 5, and one with no foam at most 4.
 
-These are only tested: finding the low holds, the turns, the stroke, the middle of the foam and its split; the words and figures on the card; the marks on your cup; that the card uses the right two pours; and that it covers and moves nothing, on six sizes of screen.
+These are only tested: finding the low holds, the turns, the stroke and where the milk ran out on it, the middle of the foam and its split; the words and figures on the card; the marks on your cup; that the card uses the right two pours; that it covers and moves nothing, on six sizes of screen; and your cup's size on a phone.
 
 ### Progress is what the pours on the shelf earn
 
@@ -144,7 +152,7 @@ Of the controls, it's proved that no other pointer disturbs the one that's down,
 
 The proofs are about calls that return, and don't rule out a panic.
 
-These are only tested: that low milk bends earlier foam and high milk drags it, that wiggling makes leaves and the last stroke makes a heart, the shapes of the tulip and the swan, that foam stays inside the cup, the rest of the controls and the shelf, and the hints. So is all that's drawn. site/src/app.tests reads the page's text, and looks in its pictures for the foam, crema, crockery, pitcher, stream, sunken milk, puddles, guide ring and side views. portrait.tests checks that the shelf's pictures are smooth. Those tests use a software GPU, and the page hasn't been tried on a real one. The shelf also says if the browser refuses to open your saved pours, which has only been tried by hand. If the browser can't start a worker, or a cup is served before its lesson has been measured in the background, the page measures the model itself, which no test makes it do.
+These are only tested: that low milk bends earlier foam and high milk drags it, that wiggling makes leaves and the last stroke makes a heart, the shapes of the tulip and the swan, that foam stays inside the cup, the rest of the controls and the shelf, and the hints. So is all that's drawn. site/src/app.tests reads the page's text, and looks in its pictures for the foam, crema, crockery, pitcher, stream, sunken milk, puddles, guide ring and side views, and for the level in the jug. portrait.tests checks that the shelf's pictures are smooth. Those tests use a software GPU, and the page hasn't been tried on a real one. The shelf also says if the browser refuses to open your saved pours, which has only been tried by hand. If the browser can't start a worker, or a cup is served before its lesson has been measured in the background, the page measures the model itself, which no test makes it do.
 
 ## The code
 
@@ -155,4 +163,4 @@ It's all in site/src.
 - movements.stet and measures.stet measure a pour, card.stet judges it, remarks.stet puts that into words, and progress.stet has the rules of progress.
 - practice.stet runs the two cups, studio.stet joins them to the browser, and app.stet and the files that end in _view are the markup.
 
-The page uses Stet's look, icons, toasts and tooltips. It leaves widgets/shortcuts, because its keys are held and not pressed; widgets/tabs, because a cup on the shelf is a button that starts a replay, even if it's already chosen; extra/panes, because the two cups should stay the same size to be compared; and extra/data_table, because the four figures are a legend, and the seven checks are tiles in a space of fixed size, with nothing to sort, filter or page through.
+The page uses Stet's look, icons, toasts and tooltips. It leaves widgets/range_slider, because that has two thumbs and Milk needs only the browser's one; widgets/shortcuts, because its keys are held and not pressed; widgets/tabs, because a cup on the shelf is a button that starts a replay, even if it's already chosen; extra/panes, because the two cups should stay the same size to be compared; and extra/data_table, because the four figures are a legend, and the seven checks are tiles in a space of fixed size, with nothing to sort, filter or page through.
