@@ -17,9 +17,7 @@ pub fn makes_the_same_cup(
   var one = Cup(aim, milk), other = Cup(aim, other_milk)
   for hand in hands {
     // The cups differ only in what their pitchers started with and have left.
-    invariant if have_milk(one, other) {
-      identical(one.topped_up(), other.topped_up())
-    }
+    invariant if have_milk(one, other) { identical(one.topped_up(), other.topped_up()) }
 
     step_both(edit one, edit other, hand)
   }
