@@ -78,22 +78,27 @@ Pours count in the order that they were served, in whichever tab, and Undo puts 
 
 ## Its rules
 
+A pour moves on in *ticks*, 60 to a second, and a milliliter is 150 specks. A *recording* is a pour's starting milk and what your hand did at each tick.
+
+All of the proofs stop short of the browser. Reading the pointer, the keys and the Milk control, and putting figures, words and pictures on the page, are only tested. Nor do the proofs rule out a panic.
+
 ### No milk is made or lost
 
 Proved:
 
 - What's in the pitcher, below the surface, on top and spilled always totals what the pitcher started with, which is 60 to 180 ml in steps of 10. A speck in the air counts as the pitcher's until it lands. "On top" is exactly the number of specks on the surface, and "spilled" the number in the puddles.
 - The cup never holds over 150 ml, and milk that has floated, dived or spilled stays so.
-- Rounded for the page, the four figures still total that amount, none is off by as much as 0.3 ml, and none runs backward. A place that has no milk shows 0.0, and the pitcher shows 0.0 only when it's empty. The other three are rounded down, and the remainder is shown in the pitcher, or as spilled once that's empty, or as below if nothing was spilled either.
+- Rounded for the page, the four figures still total that amount, none is off by as much as 0.3 ml, and none runs backward. A place that has no milk shows 0.0, and the pitcher shows 0.0 only when it's empty.
+- Below, On top and Spilled are rounded down, and Pitcher takes what's left over. Once the pitcher is empty, Spilled takes it, or Below if nothing was spilled.
 - Each cup starts with the amount that was last set, and setting another doesn't touch a cup that's being poured or has been served.
 
-Getting the amount from the Milk control, refilling the pitcher before your first cup, and putting those figures on the page are only tested.
+That the pitcher follows Milk before your first cup is only tested.
 
 ### Until it runs dry, any pitcher makes the same cup
 
 It's proved that for any two amounts and any movements, every speck is in the same place in both cups, and the same milk is below, on top and spilled, for as long as both pitchers have some left to pour.
 
-That 180 ml pours and scores as it did before there was a choice is only tested, by the five old pours and the lessons.
+That 180 ml pours and scores as it did before there was a choice is only tested, by the lessons and five pours that were saved back then.
 
 ### Landing speed and the foam beneath decide whether a speck floats
 
@@ -102,32 +107,34 @@ Proved, of every tick of every cup:
 - Each speck in the air lands within eight ticks, whatever the hand does next.
 - In a cup that has room, it floats if it lands no faster than 620 mm/s, plus 100 for each layer of foam up to two, and otherwise it dives. If it misses the cup, or the cup is full, it spills. Landing slower or on thicker foam never sinks a speck that would have floated.
 - Its speed is that of a free fall from the spout's height, having left at no more than 300 mm/s. From a millimeter higher, the same speck lands faster. From 15 mm or lower every speck is slow enough to float, and from 35 mm or higher none is. From 20 to 29 mm, it dives through bare crema and floats on two layers of foam.
-- A low grip brings the spout down to 8 mm, and any other takes it up to 80. A tipped pitcher pours once it has reached the hand, for as long as it has milk, and an upright one stops. While the controls have Shift held, it's upright.
+- Pouring low brings the spout down to 8 mm, and otherwise it rises to 80. A tipped pitcher pours once it has caught up with your hand, for as long as it has milk. Holding Shift turns it upright, which stops the milk.
 
-How the pitcher gets to the hand, where a speck comes down, and measuring the foam there, are only tested. So is getting the pointer and keys from the browser.
+How the pitcher follows your hand, where a speck comes down, and measuring the foam there, are only tested.
 
 ### A replay gives the same cup
 
 Proved:
 
-- Every attempt that's served hands over a recording. Played to its end, that leaves every speck just where it is in the cup on the counter, whatever is being poured beside it.
-- A served cup's milk, foam and puddles stay exactly as they are until the next press over the cup. A cup is never served while the controls have the spout low, or swapped for another while you pause, and picking a replay doesn't touch it.
+- Every cup that's served has a recording. Played to its end, that leaves every speck just where it is in the cup on the counter, whatever is being poured beside it.
+- A served cup's milk, foam and puddles stay exactly as they are until you next pour low over it. That should take a new press, which isn't proved and isn't always so: letting go of Shift with the button or Space still down starts a fresh cup too (see REVIEWS.md).
+- A cup is never served while you pour low, or swapped for another while you pause, and picking a replay doesn't touch it.
 - The replay starts over when you start, and moves one tick for each of yours.
-- Each served recording is given to the shelf, once and unchanged, and nothing else is. Any pour reads back from its JSON as it was.
+- Each served recording is given to the shelf, once and unchanged, and nothing else is. Any pour reads back unchanged from the text that it's saved as.
 
 The proofs stop at the shelf, and compare pours within one version of the page. These are only tested:
 
+- Picking a pour on the shelf plays that pour's recording.
 - A cup is served about two seconds after the milk stops, or half a second after its tab is hidden. The browser asks before you leave one that isn't served. If you leave anyway, or the browser is killed, that cup is lost.
 - The browser keeps a wiggle, a high stroke, a spill and an overflow through a reload, and keeps the pours of two tabs that serve at once. If it has no room, you're told, and can still replay the pour on that visit.
 - A pour that can't be read isn't erased, and the shelf says how many there are. Damage that leaves a valid pour isn't noticed.
-- Pours that are already saved replay as they did. A recording holds only its milk and the hand's movements, so a change to the physics would change them. site/src/old_pours.tests has five such pours, and fails if a speck of their foam ends up anywhere else.
+- Pours that are already saved replay as they did. A change to the physics would change them. site/src/old_pours.tests has five such pours, and fails if a speck of their foam ends up anywhere else.
 
 ### A card depends only on the two pours
 
 Proved:
 
-- A pour is only ever measured from its recording and the very cup that the recording makes, and its spill and foam are that cup's. The card is worked out from two such measures and nothing else, so speed and reloads have no say. Measuring and judging only read a cup, which the compiler enforces.
-- Given those measures, each check passes just when the table above says, on its limit and when either pour lacks a stroke or foam. The score is the number that pass, and the check that's picked for the sentence is the first that fails.
+- A card is worked out from two recordings and the cups that they make, and from nothing else, so Slow and reloads have no say. It judges the very amounts of spill and foam that those cups have, and judging never changes a cup.
+- Given what was measured, each check passes just when the table above says, even on its limit or when either pour lacks a stroke or foam. The score is the number that pass, and the check that's picked for the sentence is the first that fails.
 - More milk is advised just when your pitcher ran dry and the first failed check is too little Foam, or a Stroke that's missing or only too short. It never is if you had milk left, or started with more than the cup's 150 ml. A stroke is found too short just when it fails on its length alone.
 - Against itself, any pour passes every check but Spill, and passes that too if it spilled at most 0.5 ml.
 - Beside a model that has foam and a stroke, a cup with no stroke scores at most 5, and one with no foam at most 4.
@@ -148,9 +155,7 @@ These are only tested: giving a pour its lesson, score, time and slow mark as it
 
 It's also proved that a likeness is from 0 to 100%, and is 100% just when the two cups' small pictures are the same, and that the titles which are made for your pours all differ.
 
-Of the controls, it's proved that no other pointer disturbs the one that's down, and that a key's repeats change nothing. Between cups, keys start over the cup unless a pointer has placed the pitcher, and no key makes it jump during a pour or from under a pointer.
-
-The proofs are about calls that return, and don't rule out a panic.
+Of the controls, it's proved that no other pointer disturbs the one that's down, and that a key's repeats change nothing. Between cups, keys start over the cup unless a pointer has placed the pitcher. No key makes it jump from under a pointer, or while you're holding it during a pour. Once you've put it down, an arrow or Space picks it up over the middle, and pours there if your cup hasn't been served yet.
 
 These are only tested: that low milk bends earlier foam and high milk drags it, that wiggling makes leaves and the last stroke makes a heart, the shapes of the tulip and the swan, that foam stays inside the cup, the rest of the controls and the shelf, and the hints. So is all that's drawn. site/src/app.tests reads the page's text, and looks in its pictures for the foam, crema, crockery, pitcher, stream, sunken milk, puddles, guide ring and side views, and for the level in the jug. portrait.tests checks that the shelf's pictures are smooth. Those tests use a software GPU, and the page hasn't been tried on a real one. The shelf also says if the browser refuses to open your saved pours, which has only been tried by hand. If the browser can't start a worker, or a cup is served before its lesson has been measured in the background, the page measures the model itself, which no test makes it do.
 
