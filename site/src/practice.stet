@@ -1,4 +1,5 @@
 // The two cups on the counter: hers, and the replay that's beside it.
+import ./controls { Controls }
 import ./pour/cup { Cup }
 import ./pour/hand { Hand }
 import ./pour/ledger { Milk, most_milk }
@@ -70,6 +71,9 @@ pub fn Practice.set_milk(edit self, milk: Milk) {
   @milk = milk
   if not @has_begun { @stage = :waiting(@stage.cup().refilled(milk)) }
 }
+
+// A tick of whatever she's doing with the pointer and the keys.
+pub fn Practice.follow(edit self, edit input: Controls) -> Recording? { @step(input.next_hand()) }
 
 // Moves both cups on by a tick. If that ends her attempt, this returns its recording.
 pub fn Practice.step(edit self, held: Hand?) -> Recording? {

@@ -1,3 +1,5 @@
+import shading { vec2 }
+import ./controls { Device, Key, Pointer }
 import ./lessons { Lesson }
 
 const pressed = Hand { x: 200, y: 0, grip: :low }
@@ -97,4 +99,67 @@ test "a cup that's being poured or has been served keeps its milk, and the next 
 
   _ = hold(edit practice, pressed, 1)
   expect practice.cup().ledger.in_pitcher == 10_500 and practice.replay.cup.ledger.milk == 180
+}
+
+type Lever = pointer(Device) | space
+
+type Act =
+  | presses(Lever)
+  | lets_go(Lever)
+  | points(is_over_cup: Bool)
+  | leaves
+  | shift(is_down: Bool)
+
+const mouse = Pointer { id: 0, device: :mouse }
+
+fn do(edit practice: Practice, edit input: Controls, act: Act, ticks: Int) {
+  is_pouring = practice.is_pouring()
+  match act {
+    :presses(:pointer(device)) =>
+      input.follow(Pointer { id: Int(device), device }, :presses(vec2(0, 0)))
+    :lets_go(:pointer(device)) => input.follow(Pointer { id: Int(device), device }, :lifts)
+    :presses(:space) => input.set_key(:lower, true, is_pouring)
+    :lets_go(:space) => input.set_key(:lower, false, is_pouring)
+    :points(is_over_cup) =>
+      input.follow(mouse, :moves(vec2(if is_over_cup { 0.2 } else { 1.2 }, 0)))
+    :leaves => input.follow(mouse, :leaves)
+    :shift(is_down) => input.set_key(:hold_back, is_down, is_pouring)
+  }
+
+  for _ in 0..ticks { _ = practice.follow(edit input) }
+}
+
+test "whatever she's holding as a cup is served, only a new press starts another" (
+  first: Lever,
+  before: [Act; 3],
+  after: [Act; 4],
+  next: Lever,
+) {
+  set_time_limit(5m)
+  var practice = Practice(Recording { start: hand.resting, hands: [] }), input = Controls()
+  do(edit practice, edit input, :presses(first), 15)
+  var is_space_down = first == :space
+  for act in before {
+    do(edit practice, edit input, act, 1)
+    if act is :presses(:space) | :lets_go(:space) { is_space_down = act is :presses(_) }
+  }
+
+  while practice.is_pouring() { do(edit practice, edit input, :shift(true), 1) }
+  served = copy practice.cup().ledger
+  for act in [Act.shift(false)] + after[..] {
+    // Space that's already down can only repeat.
+    if act is :presses(:pointer(_)) or (act == :presses(:space) and not is_space_down) { continue }
+    if act == :lets_go(:space) { is_space_down = false }
+    do(edit practice, edit input, act, 12)
+    expect not practice.is_pouring() and practice.cup().ledger == served
+  }
+
+  // She needn't let go of Space to start with a pointer, or the other way around.
+  levers = if next == :space { [Lever.space] } else { Device.all.map(it => Lever.pointer(it)) }
+  for act in [Act.shift(false), :points(true)] + levers.map(it => Act.lets_go(it)) {
+    do(edit practice, edit input, act, 0)
+  }
+
+  do(edit practice, edit input, :presses(next), 12)
+  expect practice.is_pouring()
 }

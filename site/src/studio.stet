@@ -194,7 +194,7 @@ fn run_tick(edit session: Practice) {
 
   session.set_milk(@milk)
   if not session.is_pouring() { @has_been_slow = @is_slow }
-  if session.step(@input.next_hand()) is some(recording) {
+  if session.follow(edit @input) is some(recording) {
     serve(recording, Portrait(session.cup().surface), Measures(recording, session.cup()))
   }
 }
