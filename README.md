@@ -19,6 +19,8 @@ On a busy machine, several Chromiums that start at once can fail a test with "wa
 
 For a heart, hold still for a few seconds, let go, and stroke down through the foam and out of the cup. For leaves, wiggle as you back up the screen. A cup is served about two seconds after the milk stops, or sooner if you switch tabs. Until then, the browser asks before you close or reload the page.
 
+Only a press that's made after your last cup was served starts another. A button, pen, finger or Space that's still down from before does nothing until you let go and press again.
+
 The first pointer that presses has the pitcher until it lets go, and other fingers are ignored. Between cups, if the arrows have taken the pitcher off the cup, the next arrow or Space picks it up over the middle.
 
 The shelf has four lessons (a heart, a tulip, a rosetta and a swan) and every cup that you've poured, which your browser keeps. Pick any of them, and it replays in time with your next attempt. A ring on your cup marks where it's pouring, and afterward your cup gets a card that judges it against that pour. Slow halves the speed of both. If two pours get the same number, as they can from two tabs or an Undo, the later is shown as "Pour 3 (2)". If the pour that's being replayed is thrown away, the heart takes its place.
@@ -116,7 +118,7 @@ How the pitcher follows your hand, where a speck comes down, and measuring the f
 Proved:
 
 - Every cup that's served has a recording. Played to its end, that leaves every speck just where it is in the cup on the counter, whatever is being poured beside it.
-- A served cup's milk, foam and puddles stay exactly as they are until you next pour low over it. That should take a new press, which isn't proved and isn't always so: letting go of Shift with the button or Space still down starts a fresh cup too (see REVIEWS.md).
+- A served cup's milk, foam and puddles stay exactly as they are until a pointer or Space next goes down, whatever you were holding as it was served.
 - A cup is never served while you pour low, or swapped for another while you pause, and picking a replay doesn't touch it.
 - The replay starts over when you start, and moves one tick for each of yours.
 - Each served recording is given to the shelf, once and unchanged, and nothing else is. Any pour reads back unchanged from the text that it's saved as.

@@ -16,6 +16,9 @@ import ./tally { Tally }
 claim never uses shelf.add except [studio.run_tick]
 claim never uses Practice.step except [studio.run_tick]
 
+// Nor is one served without spending the presses that she's holding.
+claim never uses Practice.step except [Practice.follow]
+
 view Page() {
   <main
     class="dark"

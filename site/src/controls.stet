@@ -26,7 +26,8 @@ pub data Pointer { id: Int, device: Device }
 
 pub type Gesture = moves(Vec2) | presses(Vec2) | lifts | leaves
 
-type Contact = hovering | pressing | stroking | undecided(from: Vec2, ticks: Int)
+// A press is spent once a cup has been served, and no longer lowers the spout.
+type Contact = hovering | pressing | stroking | undecided(from: Vec2, ticks: Int) | spent
 
 // `place` is none while nothing points at the counter. `pressed_by` is the pointer that's down.
 // `is_on_arrows` is true if an arrow has been pressed since a pointer was last heard.
@@ -36,12 +37,25 @@ pub type Controls {
   pressed_by: Pointer? = none,
   keys: Set<Key> = Set(),
   is_on_arrows: Bool = false,
+  is_space_spent: Bool = false,
 }
   claim (@pressed_by is none) == (@contact is :hovering)
 
 pub fn Controls.new() -> Controls { Controls {} }
 
+// Whether she's holding a press that she has made since her last cup was served.
+pub spec fn Controls.has_new_press(self) -> Bool {
+  @contact is :pressing | :undecided(_, _) or (@keys.has(:lower) and not @is_space_spent)
+}
+
+pub fn Controls.spend_presses(edit self) {
+  if @pressed_by is not none { @contact = :spent }
+  @is_space_spent = true
+}
+
 pub fn Controls.follow(edit self, pointer: Pointer, gesture: Gesture) {
+  claim if @has_new_press() and not old @has_new_press() { gesture is :presses(_) }
+
   // While one pointer is down, no other can move the pitcher, lift it or put it down.
   spec is_anothers = old @pressed_by is some(holder) and holder != pointer
   claim if is_anothers { identical(self, old self) }
@@ -81,8 +95,13 @@ fn Controls.listens_to(self, pointer: Pointer, gesture: Gesture) -> Bool {
 }
 
 pub fn Controls.set_key(edit self, key: Key, is_down: Bool, is_pouring: Bool) {
+  claim if @has_new_press() and not old @has_new_press() { key == :lower and is_down }
+
   // A browser repeats a key that's held, and that's nothing that she did.
   claim if is_down and old @keys.has(key) { identical(self, old self) }
+
+  // Each time that Space goes down is a new press.
+  claim if key == :lower and is_down and not old @keys.has(key) { @has_new_press() }
 
   // The keys have no cursor to show where they are, so between cups they always start over the cup.
   spec takes_hold = is_down and not old @keys.has(key) and key != :hold_back
@@ -101,11 +120,13 @@ pub fn Controls.set_key(edit self, key: Key, is_down: Bool, is_pouring: Bool) {
 
   is_put_aside = @is_on_arrows and not is_pouring and not @is_over_cup()
   if @place is none or is_put_aside { @place = Vec2.zero() }
-  if key != :lower { @is_on_arrows = true }
+  if key == :lower { @is_space_spent = false } else { @is_on_arrows = true }
 }
 
 // The keys no longer reach her cup, so the pitcher is put down unless a pointer is holding it.
 pub fn Controls.lose_focus(edit self) {
+  claim @has_new_press() == old @has_new_press()
+
   if @pressed_by is none { @place = none }
 }
 
@@ -117,12 +138,12 @@ fn Controls.is_over_cup(self) -> Bool {
 pub fn Controls.next_hand(edit self) -> Hand? {
   claim (result is none) == (old @place is none)
 
-  // Shift always stops the milk. Otherwise the spout is low just while she holds it down.
+  // Shift always stops the milk. Otherwise the spout is low just while she holds a new press.
   claim if result is some(held) {
     if @keys.has(:hold_back) {
       held.grip == :upright
     } else if @contact is not :undecided(_, _) {
-      (held.grip == :low) == (@contact == :pressing or @keys.has(:lower))
+      (held.grip == :low) == @has_new_press()
     }
   }
 
@@ -153,6 +174,6 @@ fn Controls.held(self, key: Key) -> F32 {
 
 fn Controls.grip(self, place: Vec2) -> Grip {
   if @keys.has(:hold_back) or @contact is :undecided(_, _) { return :upright }
-  if @contact == :pressing or @keys.has(:lower) { return :low }
+  if @contact == :pressing or (@keys.has(:lower) and not @is_space_spent) { return :low }
   if place.length() < hand.pouring_radius { :high } else { :upright }
 }

@@ -73,7 +73,18 @@ pub fn Practice.set_milk(edit self, milk: Milk) {
 }
 
 // A tick of whatever she's doing with the pointer and the keys.
-pub fn Practice.follow(edit self, edit input: Controls) -> Recording? { @step(input.next_hand()) }
+pub fn Practice.follow(edit self, edit input: Controls) -> Recording? {
+  // Whatever she's holding as a cup is served, that cup stays until she presses anew.
+  claim if result is not none { not input.has_new_press() }
+  claim if not old input.has_new_press() { not input.has_new_press() }
+  claim if not old @is_pouring() and not old input.has_new_press() {
+    not @is_pouring() and @cup().has_same_milk(old @cup())
+  }
+
+  served = @step(input.next_hand())
+  if served is not none { input.spend_presses() }
+  served
+}
 
 // Moves both cups on by a tick. If that ends her attempt, this returns its recording.
 pub fn Practice.step(edit self, held: Hand?) -> Recording? {
@@ -149,7 +160,7 @@ fn Practice.step_her_cup(edit self, now: Hand) {
     :pouring(attempt) => attempt.step(now)
   }
 
-  // If the pour ended while she held an empty pitcher down, the next tick would start another.
+  // Even an empty pitcher has to be let go before the cup is served.
   is_dry = @stage.cup().falling.is_empty() and now.grip != :low
   @dry_ticks = if is_dry { @dry_ticks + 1 } else { 0 }
 }

@@ -263,6 +263,9 @@ pub fn set_key(event: KeyEvent, is_down: Bool) {
   key = Key.all.first_where(known => known.browser_name == event.key) else return
   if is_down { event.prevent_default() }
   if key != :hold_back { note_shift(event.shift) }
+
+  // Space may have gone down before her cup was served, and been forgotten while she was away.
+  if key == :lower and event.repeat and not @is_pouring { return }
   @input.set_key(key, is_down, @is_pouring)
 }
 
