@@ -1,6 +1,6 @@
 // Which presses start a cup, and which cups are scored, on the page.
 import test_tabs { BrowserTab, css }
-import ./viewing { her_figures, move_to, open_page, pass_time }
+import ./viewing { her_figures, move_to, open_page, pass_time, pour_heart, pour_low, store_heart }
 
 with test_tabs
 
@@ -57,4 +57,30 @@ test "Space that's still down when she comes back from another tab doesn't start
   tab.key_repeat("space")
   pass_time(tab, 400ms)
   expect her_figures(tab) == figures
+}
+
+test "a click that pours no milk isn't shelved, and doesn't break her run of 7s" {
+  set_time_limit(10m)
+  tab = open_page()
+  store_heart(tab, 1, 7)
+  pour_heart(tab)
+  figures = her_figures(tab)
+
+  tab.set_frame_rate(60)
+  pass_time(tab, 200ms)
+  pour_low(tab, 0.0, 0.0, 20ms)
+  expect her_figures(tab) == [1800, 0, 0, 0]
+
+  tab.pointer_up()
+  tab.hover(css("h1"))
+  tab.set_frame_rate(15)
+  pass_time(tab, 2500ms)
+  expect tab.texts(css(".own")) == ["Pour 2", "Pour 1"]
+  expect tab.texts(css(".recent li")) == ["7", "7"]
+
+  // The card that shows is still that of the cup on the counter.
+  expect tab.texts(css(".score")) == ["7 of 7"] and her_figures(tab) == figures
+
+  pour_heart(tab)
+  expect tab.texts(css(".learned")) == ["Learned"]
 }

@@ -2,7 +2,7 @@ import test_tabs { BrowserTab, becomes_true, css, role }
 import ./old_pours { OldPour, record }
 import ./viewing {
   finish_heart, open_page, pass_time, pour_and_serve, pour_heart, pour_low, replay_figures, serve,
-  stop_pouring,
+  stop_pouring, store_heart,
 }
 
 with test_tabs
@@ -19,16 +19,6 @@ fn is_learned(tab: BrowserTab) -> Bool { tab.count(css(".learned")) > 0 }
 fn reopen(tab: BrowserTab) {
   tab.reload()
   pass_time(tab, 200ms)
-}
-
-// Saves a pour for Heart as another tab would. The JSON is spelled out, as in old_pours.tests.
-fn store_heart(tab: BrowserTab, number: Int, score: Int, at: Int = 0) {
-  grade = "\"grade\":\{\"lesson\":\"heart\",\"score\":{score}}"
-  serving = "\{\"serving\":\{\"at\":{at + number},\"is_slow\":false,{grade}},"
-  tab.store_file(
-    "pours/{number}",
-    (serving + record(number, OldPour.wiggle.saved_text())[1..]).bytes,
-  )
 }
 
 test "a pour counts for the lesson that it was served beside, whichever she picks afterward" {

@@ -1,5 +1,6 @@
 // Helpers for tests that open the page and look at its pictures.
 import test_tabs { BrowserTab, TestColor, css, open_blank_tab, role, wait }
+import ./old_pours { OldPour, record }
 
 pub const replay_cup = "The replayed cup"
 pub const her_cup = "Your cup"
@@ -87,6 +88,16 @@ pub fn finish_heart(tab: BrowserTab, x: F64 = 0.0) {
   tab.key_down("shift")
   pass_time(tab, 2200ms)
   tab.key_up("shift")
+}
+
+// Saves a pour for Heart as another tab would. The JSON is spelled out, as in old_pours.tests.
+pub fn store_heart(tab: BrowserTab, number: Int, score: Int, at: Int = 0) {
+  grade = "\"grade\":\{\"lesson\":\"heart\",\"score\":{score}}"
+  serving = "\{\"serving\":\{\"at\":{at + number},\"is_slow\":false,{grade}},"
+  tab.store_file(
+    "pours/{number}",
+    (serving + record(number, OldPour.wiggle.saved_text())[1..]).bytes,
+  )
 }
 
 pub fn her_figures(tab: BrowserTab) -> List<Int> { figures_in(tab, ".hers") }
