@@ -2,7 +2,7 @@
 import ./controls { Controls }
 import ./pour/cup { Cup }
 import ./pour/hand { Hand }
-import ./pour/ledger { Milk, most_milk }
+import ./pour/ledger { Ledger, Milk, most_milk }
 import ./pour/replay { Attempt, Recording, Replay, cup_after, stepped }
 import ./pour/surface { settling_ticks }
 
@@ -94,6 +94,9 @@ pub fn Practice.step(edit self, held: Hand?) -> Recording? {
     identical(@cup(), cup_after(recording.milk, recording.start, recording.hands))
   }
 
+  // She's never scored for a cup whose figures show no milk.
+  claim if result is not none { shows_milk(@cup().ledger) }
+
   claim @last_served == if result is none { old @last_served } else { result }
 
   // Only a press over the cup starts an attempt. Until then, her last cup stays as it is.
@@ -138,6 +141,11 @@ pub fn Practice.step(edit self, held: Hand?) -> Recording? {
   @replay.step()
   @step_her_cup(now)
   if @dry_ticks >= patience_ticks { @serve() } else { none }
+}
+
+// The figures under a cup are rounded down to a tenth of a milliliter, which is 15 specks.
+spec fn shows_milk(poured: Ledger) -> Bool {
+  poured.below >= 15 or poured.on_top >= 15 or poured.spilled >= 15
 }
 
 fn Practice.step_her_cup(edit self, now: Hand) {
