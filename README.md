@@ -19,7 +19,7 @@ On a busy machine, several Chromiums that start at once can fail a test with "wa
 
 For a heart, hold still for a few seconds, let go, and stroke down through the foam and out of the cup. For leaves, wiggle as you back up the screen. A cup is served about two seconds after the milk stops, or sooner if you switch tabs. Until then, the browser asks before you close or reload the page.
 
-Only a press that's made after your last cup was served starts another. A button, pen, finger or Space that's still down from before does nothing until you let go and press again.
+Only a press that's made after your last cup was served starts another. A button, pen, finger or Space that's still down from before does nothing until you let go and press again. A click that pours no milk isn't shelved or scored, and your last cup comes back when the new one would have been served. Even the briefest click lets a few specks go, so "no milk" means that Below, On top and Spilled all still show 0.0.
 
 The first pointer that presses has the pitcher until it lets go, and other fingers are ignored. Between cups, if the arrows have taken the pitcher off the cup, the next arrow or Space picks it up over the middle.
 
@@ -119,7 +119,7 @@ Proved:
 
 - Every cup that's served has a recording. Played to its end, that leaves every speck just where it is in the cup on the counter, whatever is being poured beside it.
 - A served cup's milk, foam and puddles stay exactly as they are until a pointer or Space next goes down, whatever you were holding as it was served.
-- A cup is never served while you pour low, or swapped for another while you pause, and picking a replay doesn't touch it.
+- A cup is never served while you pour low, and picking a replay doesn't touch it. Once its figures show any milk, it's never swapped for another while you pause, and it can only end by being served. Until they do, it's never served, and if it ends, the counter has your last served cup again.
 - The replay starts over when you start, and moves one tick for each of yours.
 - Each served recording is given to the shelf, once and unchanged, and nothing else is. Any pour reads back unchanged from the text that it's saved as.
 

@@ -5,6 +5,7 @@ import ./pour/hand { Hand }
 import ./pour/ledger { Ledger, Milk, most_milk }
 import ./pour/replay { Attempt, Recording, Replay, cup_after, stepped }
 import ./pour/surface { settling_ticks }
+import ./tally { Tally }
 
 // A pour is over once no milk has fallen for this long. A shorter pause is part of the pour.
 const patience_ticks = 110
@@ -20,14 +21,14 @@ fn Stage.cup(self) -> read Cup {
 }
 
 // `milk` is what her next cup will start with. `last_served` is the recording that `step` last
-// returned, and is only kept in proofs.
+// returned, and is only kept in proofs. `last_cup` is the cup that it made.
 pub type Practice {
   stage: Stage,
   pub readonly replay: Replay,
   pub readonly milk: Milk = most_milk,
-  has_begun: Bool = false,
   dry_ticks: Int = 0,
   last_served: ProofOnly<Recording?> = proof_only(none),
+  last_cup: Cup? = none,
 }
   // However long a served cup has stood on the counter, it's the one that its recording makes.
   claim if @stage is :waiting(served) and @last_served is some(recording) {
@@ -40,9 +41,14 @@ pub type Practice {
       and attempt.cup.surface.restless_ticks <= max(settling_ticks + 1 - @dry_ticks, 0)
   }
   claim @dry_ticks >= 0
-  // Until her first press, the pitcher on the counter has all of the milk that she has chosen.
-  claim if not @has_begun {
-    @last_served is none and @stage is :waiting(fresh) and fresh.ledger.in_pitcher == @milk * 150
+  // Until her first cup, the pitcher on the counter has all of the milk that she has chosen.
+  claim if @last_served is none and @stage is :waiting(fresh) {
+    fresh.ledger.in_pitcher == @milk * 150
+  }
+  claim (@last_cup is none) == (@last_served is none)
+  claim if @last_cup is some(kept) and @last_served is some(recording) {
+    kept.is_at_rest()
+      and kept.has_same_milk(cup_after(recording.milk, recording.start, recording.hands))
   }
 
 pub fn Practice.new(beside: Recording) -> Practice {
@@ -69,7 +75,7 @@ pub fn Practice.set_milk(edit self, milk: Milk) {
 
   if milk == @milk { return }
   @milk = milk
-  if not @has_begun { @stage = :waiting(@stage.cup().refilled(milk)) }
+  if @last_cup is none and @stage is :waiting(fresh) { @stage = :waiting(fresh.refilled(milk)) }
 }
 
 // A tick of whatever she's doing with the pointer and the keys.
@@ -86,10 +92,12 @@ pub fn Practice.follow(edit self, edit input: Controls) -> Recording? {
   served
 }
 
-// Moves both cups on by a tick. If that ends her attempt, this returns its recording.
+// Moves both cups on by a tick. If that serves her cup, this returns its recording.
 pub fn Practice.step(edit self, held: Hand?) -> Recording? {
-  // No attempt ends without handing over its recording, which makes the very cup that's left.
-  claim (result is not none) == (old @is_pouring() and not @is_pouring())
+  // No attempt that shows milk ends without handing over its recording, which makes the very cup
+  // that's left.
+  claim (result is not none)
+    == (old @is_pouring() and not @is_pouring() and shows_milk(old @cup().ledger))
   claim if result is some(recording) {
     identical(@cup(), cup_after(recording.milk, recording.start, recording.hands))
   }
@@ -104,7 +112,8 @@ pub fn Practice.step(edit self, held: Hand?) -> Recording? {
   spec begins =
     not old @is_pouring() and is_pressing and held is some(over) and over.place().length() < 1
   claim if begins { @is_pouring() and @cup().ledger.in_pitcher == @milk * 150 }
-  claim @cup().ledger.milk == if begins { @milk } else { old @cup().ledger.milk }
+  claim is_dropped(old self, self)
+    or @cup().ledger.milk == if begins { @milk } else { old @cup().ledger.milk }
   claim @milk == old @milk
   claim if not old @is_pouring() and not begins {
     not @is_pouring() and @cup().has_same_milk(old @cup())
@@ -112,14 +121,20 @@ pub fn Practice.step(edit self, held: Hand?) -> Recording? {
 
   // While she has the pitcher tipped, her cup goes on by just that hand. It isn't taken from her
   // while she's pressing.
-  claim if old @is_pouring() and held is some(tipped) and tipped.grip != :upright {
+  claim if old @is_pouring()
+      and not is_dropped(old self, self)
+      and held is some(tipped)
+      and tipped.grip != :upright {
     identical(@cup(), stepped(old @cup(), tipped))
   }
 
+  claim if old @is_pouring() and is_pressing { @is_pouring() }
   claim if is_pressing { result is none }
 
   // Nor is it swapped or emptied while she pauses.
-  claim if old @is_pouring() and (held is none or held?.grip == :upright) {
+  claim if old @is_pouring()
+      and not is_dropped(old self, self)
+      and (held is none or held?.grip == :upright) {
     any idle: Hand {
       idle.grip == :upright and identical(@cup(), stepped(old @cup(), idle))
     }
@@ -146,6 +161,11 @@ pub fn Practice.step(edit self, held: Hand?) -> Recording? {
 // The figures under a cup are rounded down to a tenth of a milliliter, which is 15 specks.
 spec fn shows_milk(poured: Ledger) -> Bool {
   poured.below >= 15 or poured.on_top >= 15 or poured.spilled >= 15
+}
+
+// Whether an attempt has ended with no milk to show for it.
+spec fn is_dropped(was: Practice, now: Practice) -> Bool {
+  was.is_pouring() and not now.is_pouring() and not shows_milk(was.cup().ledger)
 }
 
 fn Practice.step_her_cup(edit self, now: Hand) {
@@ -176,16 +196,25 @@ fn Practice.step_her_cup(edit self, now: Hand) {
 // The replay starts over with her, so that she can keep time with it.
 fn Practice.begin(edit self, start: Hand) {
   @stage = :pouring(Attempt(start, @milk))
-  @has_begun = true
   @replay = Replay(@replay.recording)
   @dry_ticks = 0
 }
 
+// If no milk was poured, the counter goes back to what it had before she pressed.
 fn Practice.serve(edit self) -> Recording? {
   proved require @dry_ticks > settling_ticks
 
   :pouring(attempt) = @stage else return none
+
+  // Even the briefest click lets a few specks go, so it's the figures that say if she has poured.
+  if Tally.of(attempt.cup.ledger).in_pitcher == attempt.cup.ledger.milk * 10 {
+    earlier = @last_cup else Cup(hand.resting.place(), @milk)
+    @stage = :waiting(earlier.under(attempt.cup.pitcher))
+    return none
+  }
+
   recording = copy attempt.recording
+  @last_cup = attempt.cup
   @stage = :waiting(attempt.cup)
   @last_served = proof_only(some(recording))
   recording

@@ -101,6 +101,29 @@ test "a cup that's being poured or has been served keeps its milk, and the next 
   expect practice.cup().ledger.in_pitcher == 10_500 and practice.replay.cup.ledger.milk == 180
 }
 
+test "a press too brief to show in the figures isn't served, and her last cup comes back" {
+  var practice = Practice(Lesson.heart.recording())
+  _ = hold(edit practice, pressed, 3)
+  expect hold(edit practice, none, 130).size == 1
+  first = copy practice.cup()
+  expect Tally.of(first.ledger) == Tally { in_pitcher: 1799, below: 1 }
+
+  practice.set_milk(100)
+  _ = hold(edit practice, Hand { ..pressed, x: -400 }, each(1, 2))
+  expect hold(edit practice, none, 130).is_empty() and not practice.is_pouring()
+  expect practice.cup().ledger == first.ledger and practice.cup().surface == first.surface
+}
+
+test "after a first press that pours no milk, the pitcher still follows what she chooses" {
+  var practice = Practice(Lesson.heart.recording())
+  _ = hold(edit practice, pressed, 1)
+  practice.set_milk(100)
+  expect hold(edit practice, none, 130).is_empty() and practice.cup().ledger == Ledger(100)
+
+  practice.set_milk(60)
+  expect practice.cup().ledger == Ledger(60)
+}
+
 type Lever = pointer(Device) | space
 
 type Act =

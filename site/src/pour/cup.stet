@@ -41,9 +41,9 @@ pub fn Cup.new(aim: Vec2, milk: Milk = most_milk) -> Cup {
 }
 
 // A fresh cup of espresso, under a pitcher that's held just as this one is.
-pub fn Cup.refilled(self, milk: Milk) -> Cup {
-  Cup { ..Cup(@pitcher.aim, milk), pitcher: @pitcher }
-}
+pub fn Cup.refilled(self, milk: Milk) -> Cup { Cup(@pitcher.aim, milk).under(@pitcher) }
+
+pub fn Cup.under(take self, held: Pitcher) -> Cup { Cup { ..self, pitcher: held } }
 
 // How full it is, from 0.0 with only the espresso to 1.0 at the brim.
 pub fn Cup.fullness(self) -> F32 { fullness_with(@ledger.in_cup()) }
