@@ -45,6 +45,15 @@ test "a pour counts for the lesson that it was served beside, whichever she pick
   expect captions(tab) == earned
 }
 
+test "her first heart counts for Heart, though she takes a minute to get ready" {
+  set_time_limit(15m)
+  tab = open_page()
+  pass_time(tab, 1m)
+  pour_heart(tab)
+  expect tab.texts(css(".replay h2")) == ["Heart"]
+  expect captions(tab) == ["Heart Best 7 of 7", "Pour 1 Heart 7 of 7"]
+}
+
 test "throwing away a slip makes a lesson Learned, and Undo puts the slip back in its place" {
   set_time_limit(10m)
   tab = open_page()
