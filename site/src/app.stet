@@ -19,6 +19,9 @@ claim never uses Practice.step except [studio.run_tick]
 // Nor is one served without spending the presses that she's holding.
 claim never uses Practice.step except [Practice.follow]
 
+// Her cup counts for the pour that's being replayed, so the page puts on nothing but Heart unasked.
+claim before studio.cue(choice) { choice == :lesson(:heart) or studio.choose(choice) called }
+
 view Page() {
   <main
     class="dark"
