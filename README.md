@@ -23,7 +23,7 @@ Only a press that's made after your last cup was served starts another. A button
 
 The first pointer that presses has the pitcher until it lets go, and other fingers are ignored. Between cups, if the arrows have taken the pitcher off the cup, the next arrow or Space picks it up over the middle.
 
-The shelf has four lessons (a heart, a tulip, a rosetta and a swan) and every cup that you've poured, which your browser keeps. Pick any of them, and it replays in time with your next attempt. A ring on your cup marks where it's pouring, and afterward your cup gets a card that judges it against that pour. Slow halves the speed of both. If two pours get the same number, as they can from two tabs or an Undo, the later is shown as "Pour 3 (2)". If the pour that's being replayed is thrown away, the heart takes its place.
+The shelf has four lessons (a heart, a tulip, a rosetta and a swan) and every cup that you've poured, which your browser keeps. The page stays on Heart until you pick something else, and repeats it until you first pour or pick. Pick any of them, and it replays in time with your next attempt. A ring on your cup marks where it's pouring, and afterward your cup gets a card that judges it against that pour. Slow halves the speed of both. If two pours get the same number, as they can from two tabs or an Undo, the later is shown as "Pour 3 (2)". If the pour that's being replayed is thrown away, the heart takes its place.
 
 ## The milk
 

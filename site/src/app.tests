@@ -324,15 +324,17 @@ test "in slow motion, a low stream pours 7.2 ml a second and not 14.4" {
   expect 65 <= before - her_figures(tab)[0] <= 80
 }
 
-test "left alone, the page goes on to the next lesson, but it stays with one that she picked" {
+test "left alone, the page plays Heart again, but a lesson that she picked plays once and stays" {
   set_time_limit(5m)
   tab = open_page()
   pass_time(tab, 12s)
-  expect tab.texts(css(".replay h2")) == ["Tulip"]
+  expect tab.texts(css(".replay hgroup > *"))
+    == ["Heart", "Keep still. New foam pushes the old into a round."]
 
-  tab.click("Heart")
-  pass_time(tab, 12s)
-  expect tab.texts(css(".replay hgroup > *")) == ["Heart", "It plays again as soon as you pour."]
+  lesson = each("Heart", "Swan")
+  tab.click(lesson)
+  pass_time(tab, 13s)
+  expect tab.texts(css(".replay hgroup > *")) == [lesson, "It plays again as soon as you pour."]
 }
 
 test "on a phone, a resting finger pours low and a swipe pours high" {

@@ -66,8 +66,8 @@ pub live judged: Card? = if @last_served is some(hers)
 // The same, for as long as that cup is the one on the counter.
 pub live on_counter: Card? = if @is_pouring { none } else { @judged }
 
-// Until she pours or picks something, the lessons play one after another.
-var is_touring = true
+// Until she pours or picks something, Heart plays over and over.
+var is_getting_ready = true
 var is_replay_over = false
 var is_pouring = false
 
@@ -89,7 +89,7 @@ pub fn set_slow(is_on: Bool) {
 pub fn set_milk(ml: Milk) { @milk = ml }
 
 pub fn choose(choice: Choice) {
-  @is_touring = false
+  @is_getting_ready = false
   cue(choice)
 }
 
@@ -103,18 +103,17 @@ task replace_missing_pour {
 }
 
 task measure_model {
-  run while not @is_touring and not shelf.measured.has(@chosen)
+  run while not @is_getting_ready and not shelf.measured.has(@chosen)
   restart on @chosen
 
   await shelf.measure(@chosen)
 }
 
-task tour {
-  run while @is_touring and @is_replay_over
+task repeat_heart {
+  run while @is_getting_ready and @is_replay_over
 
   await sleep(3s)
-  :lesson(shown) = @chosen else return
-  cue(:lesson(Lesson.all[(Int(shown) + 1) % Lesson.all.size]))
+  cue(:lesson(:heart))
 }
 
 // A browser may take its GPU away, as after a long sleep, and then have none for a while. The cups
@@ -210,7 +209,7 @@ fn report(session: Practice) {
   @hint = coach.hint(session)
   @is_replay_over = session.replay.is_over()
   @is_pouring = session.is_pouring()
-  if @is_pouring { @is_touring = false }
+  if @is_pouring { @is_getting_ready = false }
   @advice = match @chosen {
     _ if @is_replay_over => "It plays again as soon as you pour."
     :lesson(lesson) => lesson.advice_at(session.replay.tick)
