@@ -1,4 +1,4 @@
-import test_tabs { BrowserTab, becomes_true, css, open_blank_tab, role }
+import test_tabs { BrowserTab, becomes_true, css, role }
 import ./viewing {
   her_cup, is_crema, look, move_to, to_pixels, open_page, pass_time, pour_heart, pour_low,
   replay_cup, serve, stop_pouring,
@@ -83,13 +83,8 @@ test "on any screen, the card neither moves a cup nor covers one, and its figure
 
 test "on a phone her cup is 180 px across, and its side view and the sentence are in sight" {
   set_time_limit(10m)
-  tab = open_blank_tab()
-  tab.add_gpu()
-  if each(true, false) { tab.add_touch_screen() }
+  tab = open_page(is_touch_screen: each(true, false))
   tab.resize(390, 800)
-  tab.set_frame_rate(15)
-  tab.visit("/")
-  tab.set_gpu_drawing(false)
   pour_low(tab, 0.0, -0.18, 500ms)
   serve(tab)
 
@@ -132,6 +127,30 @@ test "a stroke of 20 mm is headed too short, which fits its tile on any screen" 
     tab.resize(width, height)
     expect not tab.overflows_horizontally(css(".tile.stroke"))
   }
+}
+
+test "on a phone, a swipe past the rim in 0.15 seconds is told to slow down" {
+  set_time_limit(10m)
+  tab = open_page(is_touch_screen: true)
+  tab.resize(390, 800)
+  (cup, (x, y)) = (role(:img, her_cup), to_pixels(tab, her_cup, 0.0, -0.18))
+  tab.finger_down(cup, x, y)
+  pass_time(tab, 5170ms)
+  tab.finger_up()
+  tab.set_frame_rate(60)
+  pass_time(tab, 500ms)
+
+  tab.finger_down(cup, x, y)
+  for frame in 1..=9 {
+    pass_time(tab, 1s / 60)
+    tab.finger_move(cup, x, to_pixels(tab, her_cup, 0.0, -0.18 + 1.275 * F64(frame) / 9.0).1)
+  }
+
+  tab.finger_up()
+  tab.set_frame_rate(15)
+  pass_time(tab, 2200ms)
+  expect lead(tab) == ["4 of 7", "Stroke more slowly, so that the milk can keep up."]
+  expect tab.texts(css(".stroke .her-figure")) == ["You no stroke"]
 }
 
 // Whether a mark's middle is within a pixel or two of this place on her cup.

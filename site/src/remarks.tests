@@ -1,9 +1,11 @@
+import shading { vec2 }
 import ./lessons { Lesson }
 import ./made_up { pour }
 import ./old_pours { OldPour }
 import ./pour/replay { Recording }
 import ./ticket_pours {
   blob, emptied, hasty_heart, heart_to_the_right, heart_with, lopsided_heart, short_stroked_heart,
+  swiped_heart,
 }
 
 fn beside(lesson: Lesson, hers: Recording) -> Card {
@@ -60,6 +62,26 @@ test "a stroke is headed by its direction unless it fails only on its length" {
   )
 
   expect on(Card { hers: pour(stroke: way), model: pour() }, :stroke).gap == heading
+}
+
+const slow_down = "Stroke more slowly, so that the milk can keep up."
+
+test "a swipe past the rim scores 7 in 0.4 seconds, and she's told to slow a quicker one" {
+  set_time_limit(120s)
+  (ticks, score, stroke, words) = each(
+    (24, 7, "34 mm ↓", "Every check passes, so pour your next the same way."),
+    (15, 6, "27 mm ↓", slow_down),
+    (9, 4, "no stroke", slow_down),
+  )
+
+  judged = beside(:heart, swiped_heart(vec2(0, 51), ticks))
+  expect (judged.score(), figures(judged, :stroke)[0], sentence(judged)) == (score, stroke, words)
+}
+
+test "a swipe of 20 mm in half a second is still told to be longer" {
+  judged = beside(:heart, swiped_heart(vec2(0, 20), 30))
+  expect judged.score() == 6
+  expect sentence(judged) == "Make your stroke longer, by carrying it further down."
 }
 
 const ran_out = "You ran out of milk, so start with more."

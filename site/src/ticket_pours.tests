@@ -1,8 +1,11 @@
-// The pours that the tickets for the card and for the milk describe.
+// The pours that the tickets describe.
+import shading { Vec2, vec2 }
+import ./controls { Controls, Pointer }
 import ./lessons { Lesson }
 import ./pour/hand { Grip, Hand, Offset }
 import ./pour/ledger { Milk }
 import ./pour/replay { Recording }
+import ./practice { Practice }
 
 const round_ticks = 300
 const heart_ticks = 396
@@ -44,4 +47,32 @@ pub fn heart_with(milk: Milk) -> Recording { Recording { ..Lesson.heart.recordin
 // A low hold over the middle, for longer than any pitcher lasts.
 pub fn emptied(milk: Milk) -> Recording {
   Recording { ..served(List.filled(800, Hand { x: 0, y: 0, grip: :low })), milk }
+}
+
+const finger = Pointer { id: 1, device: :finger }
+pub const heart_spot = vec2(0, -0.18)
+
+// A finger pours Heart's round, lifts, and swipes this many millimeters in this many ticks.
+pub fn swiped_heart(
+  way: Vec2,
+  ticks: Int,
+  round: Int = round_ticks,
+  lifted: Int = 30,
+  from: Vec2 = heart_spot,
+) -> Recording {
+  var practice = Practice(Recording { start: hand.resting, hands: [] }), input = Controls()
+  input.follow(finger, :presses(heart_spot))
+  for _ in 0..round + 10 { _ = practice.follow(edit input) }
+  input.follow(finger, :lifts)
+  for _ in 0..lifted { _ = practice.follow(edit input) }
+  input.follow(finger, :presses(from))
+  for tick in 0..=ticks {
+    input.follow(finger, :moves(from + way / 40 * F32(tick) / F32(ticks)))
+    _ = practice.follow(edit input)
+  }
+
+  input.follow(finger, :lifts)
+  loop {
+    if practice.follow(edit input) is some(recording) { return recording }
+  }
 }

@@ -6,9 +6,10 @@ pub const replay_cup = "The replayed cup"
 pub const her_cup = "Your cup"
 
 // The tab's GPU is slow, so it only draws when a test looks.
-pub fn open_page() -> BrowserTab {
+pub fn open_page(is_touch_screen: Bool = false) -> BrowserTab {
   tab = open_blank_tab()
   tab.add_gpu()
+  if is_touch_screen { tab.add_touch_screen() }
   tab.resize(900, 640)
   tab.set_frame_rate(15)
   tab.visit("/")
