@@ -1,4 +1,4 @@
-import shading { vec2 }
+import shading { cos, sin, vec2 }
 import ./lessons { Lesson }
 import ./made_up { pour }
 import ./old_pours { OldPour }
@@ -82,6 +82,44 @@ test "a swipe of 20 mm in half a second is still told to be longer" {
   judged = beside(:heart, swiped_heart(vec2(0, 20), 30))
   expect judged.score() == 6
   expect sentence(judged) == "Make your stroke longer, by carrying it further down."
+}
+
+// A swipe has to last long enough for one tick to find it over the cup.
+type SwipeTicks = Int where 3 <= it <= 30
+type LiftTicks = Int where 5 <= it <= 60
+type LongMm = Int where 31 <= it <= 90
+type ShortMm = Int where 0 <= it <= 28
+type Slant = Int where -15 <= it <= 15
+
+// A pour that's right until its stroke, which is this finger's.
+fn swiped(mm: Int, degrees: Int, ticks: Int, lifted: Int) -> Card {
+  angle = F32(degrees) * math.tau / 360
+  way = vec2(sin(angle), cos(angle)) * F32(mm)
+  hers = Measures.of(swiped_heart(way, ticks, round: 20, lifted: lifted, from: vec2(0.02, -0.18)))
+  Card { hers: Measures { ..hers, foam: pour().foam, spilled: 0 }, model: pour(stroke: (0, 987)) }
+}
+
+test "a swipe that goes far enough the right way passes, or else she's told to slow it" (
+  mm: LongMm,
+  degrees: Slant,
+  ticks: SwipeTicks,
+  lifted: LiftTicks,
+) {
+  set_time_limit(5m)
+  judged = swiped(mm, degrees, ticks, lifted)
+  expect judged.passes(:stroke) or sentence(judged) == slow_down
+}
+
+test "a swipe that's too short or goes the wrong way is never told to slow down" (
+  short: ShortMm,
+  long: LongMm,
+  degrees: Slant,
+  ticks: SwipeTicks,
+  lifted: LiftTicks,
+) {
+  set_time_limit(5m)
+  expect sentence(swiped(short, degrees, ticks, lifted)) != slow_down
+  expect sentence(swiped(long, 180 + degrees * 10, ticks, lifted)) != slow_down
 }
 
 const ran_out = "You ran out of milk, so start with more."
