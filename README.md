@@ -52,6 +52,8 @@ If the model has no stroke, Stroke and Balance pass, and if it has no foam, Foam
 
 If your pitcher ran dry, and the first check that failed is too little Foam, or a Stroke that's missing or only too short, you're told that you ran out of milk and should start with more. A Stroke that fails only on its length is headed "too short", and any other by how far its direction is off.
 
+If Stroke is the first check that failed, you have milk left, and your raised hand's path over the cup would have passed it had milk fallen all along it, you're told to stroke more slowly. That changes no figure or score.
+
 The card leads with the score, and one sentence on the first check that failed, which stays during your next pour. Picking another replay judges the cup on the counter afresh. Point at, tap or focus Wiggle, Stroke, Place or Balance to see what was measured, drawn on your cup in red for your pour and in teal for the model's. The card has its own part of the page, so it never covers a pattern or moves a cup. On a phone of 390 by 800, your cup is at least 180 px across, with its side view and the sentence in sight, and the page scrolls to reach the rest. The side view gives up some width for that. How alike the two patterns look is in small print above your cup.
 
 Where the ticket left a choice:
@@ -59,6 +61,7 @@ Where the ticket left a choice:
 - Holds, turns and strokes are measured at your hand, which the pitcher trails a little. Time is the pour's own, so a round takes half a second with Slow on.
 - A low hold that's too short to be a round can still have turns, and the stroke only starts after it.
 - You only pour high while milk leaves the spout, so an empty pitcher makes no stroke.
+- Your raised hand's path starts a tick before you first hold the spout high after your last low hold, and ends where you last do or where you leave the cup. Moving with Shift held makes no path.
 - Place's figures are measured from the middle of the cup. A figure that fails Spill, Place or Stroke's angle, but would round to the limit, is shown as in ">0.5 ml".
 - Left is the screen's left, whichever way the stroke runs, and for a level stroke it's the side below. If the two lines are within 20° of each other but slope opposite ways from level, yours takes the same side as the model's.
 - A reload empties the counter, as it always has, and the card goes with that cup. The pour's score stays on the shelf.
@@ -74,6 +77,7 @@ Pours count in the order that they were served, in whichever tab, and Undo puts 
 ## Limits
 
 - **The physics can't change.** A saved pour holds only its milk and the hand's movements, and must always replay as it did. Tests refuse a change that would alter one.
+- **A quick swipe outruns the milk.** A stream that has stopped only starts again once the pitcher is moving at 240 mm a second or less. So after lifting your finger for half a second, give Heart's swipe of 51 mm at least 0.3 seconds. In 0.25 its stroke is too short, and in 0.15 no milk falls. The card then tells you to stroke more slowly, unless you crossed the cup between two frames, which it can't see.
 - **The pitcher can drip at the rim.** Coming back from rest to the cup's right edge, it spills up to six specks, which make a small puddle while Spilled shows 0.0, or up to 0.2 once the pitcher is empty.
 - **The spout rests at only two heights,** 8 mm and 80 mm. So the foam beneath decides a speck's fate for just the few ticks in between.
 - **A saved pour has no checksum.** One whose numbers have been altered, and are still valid, replays as another cup or counts with another score, with no warning.
@@ -138,10 +142,11 @@ Proved:
 - A card is worked out from two recordings and the cups that they make, and from nothing else, so Slow and reloads have no say. It judges the very amounts of spill and foam that those cups have, and judging never changes a cup.
 - Given what was measured, each check passes just when the table above says, even on its limit or when either pour lacks a stroke or foam. The score is the number that pass, and the check that's picked for the sentence is the first that fails.
 - More milk is advised just when your pitcher ran dry and the first failed check is too little Foam, or a Stroke that's missing or only too short. It never is if you had milk left, or started with more than the cup's 150 ml. A stroke is found too short just when it fails on its length alone.
+- A slower stroke is advised just when Stroke is the first failed check, you have milk left, and the path that was measured would pass Stroke.
 - Against itself, any pour passes every check but Spill, and passes that too if it spilled at most 0.5 ml.
 - Beside a model that has foam and a stroke, a cup with no stroke scores at most 5, and one with no foam at most 4.
 
-These are only tested: finding the low holds, the turns, the stroke and where the milk ran out on it, the middle of the foam and its split; the words and figures on the card; the marks on your cup; that the card uses the right two pours; that it covers and moves nothing, on six sizes of screen; and your cup's size on a phone.
+These are only tested: finding the low holds, the turns, the stroke and where the milk ran out on it, your raised hand's path, the middle of the foam and its split; the words and figures on the card; the marks on your cup; that the card uses the right two pours; that it covers and moves nothing, on six sizes of screen; and your cup's size on a phone.
 
 ### Progress is what the pours on the shelf earn
 

@@ -41,9 +41,7 @@ pub fn Card.passes(self, check: Check) -> Bool {
     }
     :stroke => {
       model = @model.movements.stroke else return true
-      @hers.movements.stroke is some(hers)
-        and is_long_enough(hers, model)
-        and is_aligned(hers.way(), model.way())
+      @hers.movements.stroke is some(hers) and is_as_good(hers, model)
     }
     :place => {
       model = @model.foam else return true
@@ -87,6 +85,18 @@ pub fn Card.needs_more_milk(self) -> Bool {
   }
 }
 
+// Whether the first thing to change is that her hand outran the milk.
+pub fn Card.needs_slower_stroke(self) -> Bool {
+  spec would_pass = @hers.path is some(got) and @model.movements.stroke is some(wanted) and is_like(got, wanted)
+  claim result == (@first_failed() == :stroke and not @hers.ran_dry and would_pass)
+
+  @first_failed() == :stroke
+    and not @hers.ran_dry
+    and @hers.path is some(path)
+    and @model.movements.stroke is some(model)
+    and is_as_good(path, model)
+}
+
 // Whether Stroke fails only on its length.
 pub fn Card.has_short_stroke(self) -> Bool {
   claim result == is_only_too_short(@hers, @model)
@@ -95,6 +105,10 @@ pub fn Card.has_short_stroke(self) -> Bool {
     and @model.movements.stroke is some(model)
     and is_aligned(hers.way(), model.way())
     and not is_long_enough(hers, model)
+}
+
+fn is_as_good(hers: Stroke, model: Stroke) -> Bool {
+  is_long_enough(hers, model) and is_aligned(hers.way(), model.way())
 }
 
 fn is_long_enough(hers: Stroke, model: Stroke) -> Bool {

@@ -4,7 +4,9 @@ import ./movements { Movements, Point, Stroke }
 
 pub const middle = Point { x: 0, y: 0 }
 
-// `stroke` is where a stroke from the middle of the cup ends, and `at` is the middle of the foam.
+fn from_middle(end: (Int, Int)) -> Stroke { Stroke { from: middle, to: Point { x: end.0, y: end.1 } } }
+
+// `stroke` and `path` are where lines from the middle of the cup end. `at` is the middle of the foam.
 pub fn pour(
   spilled: Int = 0,
   rounds: Int = 1,
@@ -14,13 +16,15 @@ pub fn pour(
   at: (Int, Int) = (0, 0),
   on_left: Int? = none,
   ran_dry: Bool = false,
+  path: (Int, Int)? = none,
 ) -> Measures {
   Measures {
     movements: Movements {
       low_holds: List.filled(rounds, List.filled(15, middle)),
       turns: List.filled(turns, middle),
-      stroke: stroke.map(((x, y)) => Stroke { from: middle, to: Point { x, y } }),
+      stroke: stroke.map(from_middle),
     },
+    path: path.map(from_middle),
     foam: if specks == 0 {
       none
     } else {

@@ -96,7 +96,44 @@ fn stroke_in(recording: Recording) -> Stroke? {
     poured += jug.flow
   }
 
-  (from, to) = (try first, try last)
+  stroke_between(try first, try last)
+}
+
+// The stroke that her raised hand would have made, had milk fallen all along its path over the cup.
+// A quick hand goes a long way in a tick, so the ticks on either side of the high ones count too.
+pub fn path_in(recording: Recording) -> Stroke? {
+  var jug = Pitcher { aim: recording.start.place() }, previous: Hand? = none
+  var first: Point? = none, last: Point? = none
+  for held in recording.hands {
+    // While she's away, the recording has the pitcher's place and not her hand's.
+    is_away = held == hand.resting or held == Hand.at(jug.aim, :upright)
+    jug.follow(held)
+    match held.grip {
+      :low => first = none
+      :high => (first, last) = (first else edge_toward(held, previous else held), point_of(held))
+      :upright => if previous is some(inside)
+          and inside.grip == :high
+          and not is_away
+          and not is_within_rim(held.place()) {
+        last = edge_toward(inside, held)
+      }
+    }
+
+    previous = if is_away or held.grip == :low { none } else { held }
+  }
+
+  stroke_between(try first, try last)
+}
+
+fn is_within_rim(place: Vec2) -> Bool { place.length() < hand.pouring_radius }
+
+// As far from one hand toward another as a raised pitcher still pours.
+fn edge_toward(inside: Hand, other: Hand) -> Point {
+  places = List.filled_by(101, percent => inside.place().mix(other.place(), F32(percent) / 100))
+  Point.near(places.last_where(is_within_rim) else inside.place())
+}
+
+fn stroke_between(from: Point, to: Point) -> Stroke? {
   if from.way_to(to).length_squared() < shortest_stroke * shortest_stroke { return none }
   Stroke { from, to }
 }

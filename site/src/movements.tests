@@ -109,3 +109,23 @@ test "a stroke ends where the milk runs out" {
 
   expect lengths == [some(39), some(34), none]
 }
+
+fn path_of(hands: List<Hand>) -> Stroke? {
+  path_in(Recording {
+    start: still(:low, 1)[0],
+    hands: still(:low, 20) + still(:upright, 20) + hands,
+  })
+}
+
+test "a raised hand's path runs from where it lands to the rim, though no milk falls" {
+  expect path_of(across(:high, [-800, 800])) == line(-800, 800)
+  expect path_of(across(:upright, [-850]) + across(:high, [0, 500])) == line(-850, 500)
+  expect path_of(across(:high, [-800, 500]) + across(:upright, [1500])) == line(-800, 890)
+}
+
+test "a path leaves out where the pitcher waits, and where it's carried upright" {
+  expect path_of(across(:high, [600, 800]) + [hand.resting]) == line(600, 800)
+  expect path_of([hand.resting] + across(:high, [200, -200])) == line(200, -200)
+  expect path_of(across(:high, [200, 400]) + across(:upright, [800, 1500])) == line(200, 400)
+  expect path_of(across(:upright, [-800, -400, 400, 1500])) is none
+}

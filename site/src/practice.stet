@@ -221,11 +221,13 @@ fn Practice.serve(edit self) -> Recording? {
 }
 
 // Once she has left the cup, the pitcher is put down where it doesn't hide her work. Its stream has
-// to stop first, or it would trail milk.
+// to stop first, or it would trail milk. The tick at which a stroke leaves is recorded as it was,
+// since the card goes by that.
 fn Practice.steer(self, held: Hand?) -> Hand {
   now = held else Hand.at(@cup().pitcher.aim, :upright)
   has_left = held is none or (now.grip == :upright and now.place().length() >= hand.pouring_radius)
-  if has_left and @dry_ticks > 15 { hand.resting } else { now }
+  was_high = @stage is :pouring(attempt) and attempt.recording.hands.last()?.grip == :high
+  if has_left and @dry_ticks > 15 and not was_high { hand.resting } else { now }
 }
 
 // Played to its end, a served recording shows the cup that she was left with, whatever she pours

@@ -81,6 +81,7 @@ fn along_axis(way: Way, at_zero: Heading) -> Text {
 
 pub fn sentence(judged: Card) -> Text {
   if judged.needs_more_milk() { return "You ran out of milk, so start with more." }
+  if judged.needs_slower_stroke() { return "Stroke more slowly, so that the milk can keep up." }
 
   Card { hers, model } = judged
   match judged.first_failed() else return "Every check passes, so pour your next the same way." {

@@ -87,7 +87,9 @@ test "a swipe of 20 mm in half a second is still told to be longer" {
 // A swipe has to last long enough for one tick to find it over the cup.
 type SwipeTicks = Int where 3 <= it <= 30
 type LiftTicks = Int where 5 <= it <= 60
-type LongMm = Int where 31 <= it <= 90
+
+// Stroke needs 29.6 mm, and the pitcher is upright for a finger's first 2.8 however slowly it goes.
+type LongMm = Int where 33 <= it <= 90
 type ShortMm = Int where 0 <= it <= 28
 type Slant = Int where -15 <= it <= 15
 
@@ -120,6 +122,26 @@ test "a swipe that's too short or goes the wrong way is never told to slow down"
   set_time_limit(5m)
   expect sentence(swiped(short, degrees, ticks, lifted)) != slow_down
   expect sentence(swiped(long, 180 + degrees * 10, ticks, lifted)) != slow_down
+}
+
+test "a swipe of 31 mm would fall short at any speed, and is told to be longer" {
+  expect sentence(swiped(31, 0, each(12, 60), 5))
+    == "Make your stroke longer, by carrying it further down."
+}
+
+test "she's only told to slow down if Stroke fails first, with milk left and a path that passes" {
+  expect told(pour(stroke: each(none, some((0, 749)), some((364, 1000))), path: (0, 750)))
+    == slow_down
+
+  hers = each(
+    pour(path: (0, 1000)),
+    pour(stroke: none, path: (0, 749)),
+    pour(stroke: none, path: (364, 1000)),
+    pour(turns: 3, stroke: none, path: (0, 1000)),
+    pour(stroke: (364, 1000), ran_dry: true, path: (0, 1000)),
+  )
+
+  expect told(hers) == told(Measures { ..hers, path: none })
 }
 
 const ran_out = "You ran out of milk, so start with more."
