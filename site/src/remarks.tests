@@ -5,7 +5,7 @@ import ./old_pours { OldPour }
 import ./pour/replay { Recording }
 import ./ticket_pours {
   blob, emptied, hasty_heart, heart_to_the_right, heart_with, lopsided_heart, short_stroked_heart,
-  swiped_heart,
+  heart_and_a_press, mostly_high, swiped_heart, tulip_with,
 }
 
 fn beside(lesson: Lesson, hers: Recording) -> Card {
@@ -160,6 +160,36 @@ test "with 70 ml she has none for the stroke, and is told that she ran out" {
 test "with 60 ml she has too little for the round, and is told that she ran out" {
   judged = beside(:heart, heart_with(60))
   expect sentence(judged) == ran_out and figures(judged, :foam) == ["57.9 ml", "68.9 ml", ""]
+}
+
+test "a round that's mimed with an empty pitcher doesn't count, and she's told that she ran out" {
+  judged = beside(:tulip, tulip_with(60))
+  expect figures(judged, :rounds) == ["3", "4", ""] and judged.score() == 3
+  expect figures(judged, :foam) == ["53.6 ml", "68.1 ml", ""] and sentence(judged) == ran_out
+}
+
+test "if she empties 100 ml in one round, she has foam enough and is told to pour more rounds" {
+  judged = beside(:tulip, emptied(100))
+  expect judged.hers.ran_dry and figures(judged, :foam)[0] == "97.9 ml"
+  expect sentence(judged) == "Pour 3 more rounds, each in a low hold of its own."
+}
+
+test "a press with an empty pitcher is no round and cancels no stroke, for her or the model" {
+  judged = beside(:heart, heart_and_a_press())
+  expect judged.score() == 7
+  expect figures(judged, :rounds)[0] == "1" and figures(judged, :stroke)[0] == "34 mm ↓"
+
+  turned = Card { hers: judged.model, model: judged.hers }
+  expect figures(turned, :rounds)[1] == "1" and figures(turned, :stroke)[1] == "34 mm ↓"
+}
+
+test "150 ml fills the cup, so she isn't told to start with more" {
+  set_time_limit(120s)
+  judged = beside(:heart, mostly_high(150))
+  expect judged.hers.ran_dry and judged.hers.is_full and judged.score() == 3
+  expect figures(judged, :foam)[0] == "4.1 ml"
+  expect sentence(judged) == "Pour low for longer, to float more foam."
+  expect sentence(beside(:heart, mostly_high(140))) == ran_out
 }
 
 test "160 ml runs over by 10, and she's told to stop sooner though her pitcher is empty" {

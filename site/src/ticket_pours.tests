@@ -44,6 +44,21 @@ pub fn short_stroked_heart() -> Recording {
 // Heart's movements, with this much in the pitcher.
 pub fn heart_with(milk: Milk) -> Recording { Recording { ..Lesson.heart.recording(), milk } }
 
+pub fn tulip_with(milk: Milk) -> Recording { Recording { ..Lesson.tulip.recording(), milk } }
+
+// Heart's movements empty 80 ml. A second later she presses again for a second.
+pub fn heart_and_a_press() -> Recording {
+  (away, pressed) = (Hand { x: 0, y: 800, grip: :upright }, Hand { x: 0, y: -180, grip: :low })
+  hands = heart_hands()[..heart_ticks] + List.filled(60, away) + List.filled(60, pressed)
+  Recording { ..served(hands), milk: 80 }
+}
+
+// Half a second low over the middle, and the rest of the pitcher high.
+pub fn mostly_high(milk: Milk) -> Recording {
+  (low, high) = (Hand { x: 0, y: 0, grip: :low }, Hand { x: 0, y: 0, grip: :high })
+  Recording { ..served(List.filled(30, low) + List.filled(1500, high)), milk }
+}
+
 // A low hold over the middle, for longer than any pitcher lasts.
 pub fn emptied(milk: Milk) -> Recording {
   Recording { ..served(List.filled(800, Hand { x: 0, y: 0, grip: :low })), milk }
