@@ -87,7 +87,8 @@ pub fn Card.needs_more_milk(self) -> Bool {
 
 // Whether the first thing to change is that her hand outran the milk.
 pub fn Card.needs_slower_stroke(self) -> Bool {
-  spec would_pass = @hers.path is some(got) and @model.movements.stroke is some(wanted) and is_like(got, wanted)
+  spec would_pass =
+    @hers.path is some(got) and @model.movements.stroke is some(wanted) and is_like(got, wanted)
   claim result == (@first_failed() == :stroke and not @hers.ran_dry and would_pass)
 
   @first_failed() == :stroke
@@ -226,11 +227,11 @@ pub proof fn what_she_leaves_out_costs_her(card: Card) {
   claim if card.hers.foam is none { card.score() <= 4 }
 }
 
-// She's never told to start with more if she had milk left, or more than the cup has room for.
+// She's never told to start with more if she had milk left, or enough to fill the cup.
 pub proof fn more_milk_is_only_advised_if_it_ran_short(recording: Recording, model: Measures) {
   claim if Measures.of(recording) returns hers {
     if Card { hers, model }.needs_more_milk() {
-      recording.milk <= 150 and recording.outcome().ledger.in_pitcher == 0
+      recording.milk < 150 and recording.outcome().ledger.in_pitcher == 0
     }
   }
 }

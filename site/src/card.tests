@@ -1,7 +1,8 @@
 import ./lessons { Lesson }
 import ./made_up { pour }
 import ./old_pours { OldPour }
-import ./pour/replay { Recording }
+import ./pour/hand { Grip, Hand }
+import ./pour/replay { Attempt, Recording }
 import ./ticket_pours { blob, hasty_heart, heart_to_the_right, heart_with, lopsided_heart }
 
 fn failed(hers: Measures, model: Measures = pour()) -> List<Check> {
@@ -33,6 +34,42 @@ test "Heart's movements score 7 with 80 ml or more, 4 with 70 and 3 with 60" {
   expect failed_beside(:heart, heart_with(80)) == []
   expect failed_beside(:heart, heart_with(70)) == [:stroke, :place, :balance]
   expect failed_beside(:heart, heart_with(60)) == [:foam, :stroke, :place, :balance]
+}
+
+type Reach = Int where -12 <= it <= 12
+type Ticks = Int where 1 <= it <= 30
+data Mime { grip: Grip, x: Reach, y: Reach, ticks: Ticks }
+
+// A lesson's movements, up to the tick at which this much milk has all left the spout.
+fn until_empty(lesson: Lesson, milk: Int) -> Recording {
+  recording = lesson.recording()
+  var attempt = Attempt(recording.start, milk)
+  for held in recording.hands {
+    if attempt.cup.unpoured() > 0 { attempt.step(held) }
+  }
+
+  attempt.recording
+}
+
+test "what she does with an empty pitcher changes nothing that a check goes by" (
+  lesson: Lesson,
+  is_less: Bool,
+  mimes: List<Mime>,
+) {
+  set_time_limit(5m)
+  poured = until_empty(lesson, if is_less { 60 } else { 80 })
+  mimed = mimes.flat_map(it => List.filled(it.ticks, Hand {
+    x: it.x * 100,
+    y: it.y * 100,
+    grip: it.grip,
+  }))
+
+  judged = [[], mimed].map(later => {
+    hands = poured.hands + later + List.filled(120, hand.resting)
+    Measures { ..Measures.of(Recording { ..poured, hands }), path: none }
+  })
+
+  expect judged[0].ran_dry and judged[0] == judged[1]
 }
 
 test "beside Tulip, a heart fails Rounds first" {
