@@ -50,7 +50,9 @@ A served cup gets seven checks against the *model*, which is the pour that's bei
 
 If the model has no stroke, Stroke and Balance pass, and if it has no foam, Foam, Place and Balance do. If only your cup lacks one, those checks fail.
 
-If your pitcher ran dry, and the first check that failed is too little Foam, or a Stroke that's missing or only too short, you're told that you ran out of milk and should start with more. A Stroke that fails only on its length is headed "too short", and any other by how far its direction is off.
+Your hand, and the model's, is only judged until the last milk leaves the spout. Nothing after that makes a round or a turn, or cancels a stroke, so what you do with an empty pitcher never changes which checks pass.
+
+If you started with under 150 ml and your pitcher ran dry, you're told that you ran out of milk and should start with more, when the first check that failed is one of these: too few Rounds, with less foam than the model; too little Foam; or a Stroke that's missing or only too short. 150 ml fills the cup, so with that or more you get the check's usual sentence. A Stroke that fails only on its length is headed "too short", and any other by how far its direction is off.
 
 If Stroke is the first check that failed, you have milk left, and your raised hand's path over the cup would have passed it had milk fallen all along it, you're told to stroke more slowly. That changes no figure or score.
 
@@ -60,7 +62,8 @@ Where the ticket left a choice:
 
 - Holds, turns and strokes are measured at your hand, which the pitcher trails a little. Time is the pour's own, so a round takes half a second with Slow on.
 - A low hold that's too short to be a round can still have turns, and the stroke only starts after it.
-- You only pour high while milk leaves the spout, so an empty pitcher makes no stroke.
+- You only pour high while milk leaves the spout.
+- The last milk is the last that you pour, whether or not it empties the pitcher. So a final click that's too brief for the stream to start cancels no stroke. A low hold that the milk runs out in is a round if it had lasted a quarter second by then.
 - Your raised hand's path starts a tick before you first hold the spout high after your last low hold, and ends where you last do or where you leave the cup. Moving with Shift held makes no path.
 - Place's figures are measured from the middle of the cup. A figure that fails Spill, Place or Stroke's angle, but would round to the limit, is shown as in ">0.5 ml".
 - Left is the screen's left, whichever way the stroke runs, and for a level stroke it's the side below. If the two lines are within 20° of each other but slope opposite ways from level, yours takes the same side as the model's.
@@ -141,12 +144,12 @@ Proved:
 
 - A card is worked out from two recordings and the cups that they make, and from nothing else, so Slow and reloads have no say. It judges the very amounts of spill and foam that those cups have, and judging never changes a cup.
 - Given what was measured, each check passes just when the table above says, even on its limit or when either pour lacks a stroke or foam. The score is the number that pass, and the check that's picked for the sentence is the first that fails.
-- More milk is advised just when your pitcher ran dry and the first failed check is too little Foam, or a Stroke that's missing or only too short. It never is if you had milk left, or started with more than the cup's 150 ml. A stroke is found too short just when it fails on its length alone.
+- More milk is advised just when you started with under 150 ml, your pitcher ran dry, and the first failed check is too few Rounds with less foam than the model, too little Foam, or a Stroke that's missing or only too short. So it never is if you had milk left, or enough to fill the cup. A stroke is found too short just when it fails on its length alone.
 - A slower stroke is advised just when Stroke is the first failed check, you have milk left, and the path that was measured would pass Stroke.
 - Against itself, any pour passes every check but Spill, and passes that too if it spilled at most 0.5 ml.
 - Beside a model that has foam and a stroke, a cup with no stroke scores at most 5, and one with no foam at most 4.
 
-These are only tested: finding the low holds, the turns, the stroke and where the milk ran out on it, your raised hand's path, the middle of the foam and its split; the words and figures on the card; the marks on your cup; that the card uses the right two pours; that it covers and moves nothing, on six sizes of screen; and your cup's size on a phone.
+These are only tested: that what you do with an empty pitcher changes no check, which is tried with random movements after each lesson has run dry; finding the last milk, the low holds, the turns, the stroke, your raised hand's path, the middle of the foam and its split; the words and figures on the card; the marks on your cup; that the card uses the right two pours; that it covers and moves nothing, on six sizes of screen; and your cup's size on a phone.
 
 ### Progress is what the pours on the shelf earn
 

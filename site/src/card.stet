@@ -1,7 +1,7 @@
 // A trainer's card: seven checks of her pour against the model's. It depends on nothing else.
 import ./measures { Foam, Measures, leftward_of }
 import ./movements { Stroke, Way, per_mm }
-import ./pour/ledger { specks_per_ml }
+import ./pour/ledger { room_in_cup, specks_per_ml }
 import ./pour/replay { Recording }
 
 // They're in the order that a trainer would bring them up.
@@ -72,13 +72,19 @@ pub fn Card.first_failed(self) -> Check? {
 
 // Whether the first thing to change is the milk that she starts with.
 pub fn Card.needs_more_milk(self) -> Bool {
+  spec lacks_rounds = @first_failed() == :rounds
+    and @hers.movements.rounds() < @model.movements.rounds()
+    and @hers.on_top() < @model.on_top()
   spec lacks_foam = @first_failed() == :foam and 100 * @hers.on_top() < 85 * @model.on_top()
   spec lacks_stroke = @first_failed() == :stroke
     and (@hers.movements.stroke is none or is_only_too_short(@hers, @model))
-  claim result == (@hers.ran_dry and (lacks_foam or lacks_stroke))
+  claim result
+    == (@hers.ran_dry and @hers.milk < 150 and (lacks_rounds or lacks_foam or lacks_stroke))
 
-  if not @hers.ran_dry { return false }
+  if not @hers.ran_dry or @hers.milk * specks_per_ml >= room_in_cup { return false }
   match @first_failed() else return false {
+    :rounds =>
+      @hers.movements.rounds() < @model.movements.rounds() and @hers.on_top() < @model.on_top()
     :foam => @hers.on_top() < @model.on_top()
     :stroke => @hers.movements.stroke is none or @has_short_stroke()
     else => false

@@ -41,20 +41,20 @@ type Ticks = Int where 1 <= it <= 30
 data Mime { grip: Grip, x: Reach, y: Reach, ticks: Ticks }
 
 // A lesson's movements, up to the tick at which this much milk has all left the spout.
-fn until_empty(lesson: Lesson, milk: Int) -> Recording {
+fn until_empty(lesson: Lesson, milk: Int) -> Attempt {
   recording = lesson.recording()
   var attempt = Attempt(recording.start, milk)
   for held in recording.hands {
     if attempt.cup.unpoured() > 0 { attempt.step(held) }
   }
 
-  attempt.recording
+  attempt
 }
 
 test "what she does with an empty pitcher changes nothing that a check goes by" (
   lesson: Lesson,
   is_less: Bool,
-  mimes: List<Mime>,
+  mimes: [Mime; 6],
 ) {
   set_time_limit(5m)
   poured = until_empty(lesson, if is_less { 60 } else { 80 })
@@ -65,8 +65,10 @@ test "what she does with an empty pitcher changes nothing that a check goes by" 
   }))
 
   judged = [[], mimed].map(later => {
-    hands = poured.hands + later + List.filled(120, hand.resting)
-    Measures { ..Measures.of(Recording { ..poured, hands }), path: none }
+    var attempt = copy poured
+    for held in later + List.filled(80, hand.resting) { attempt.step(held) }
+    expect attempt.recording.until_last_milk() == poured.recording
+    Measures { ..Measures(attempt.recording, attempt.cup), path: none }
   })
 
   expect judged[0].ran_dry and judged[0] == judged[1]

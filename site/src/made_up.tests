@@ -4,9 +4,12 @@ import ./movements { Movements, Point, Stroke }
 
 pub const middle = Point { x: 0, y: 0 }
 
-fn from_middle(end: (Int, Int)) -> Stroke { Stroke { from: middle, to: Point { x: end.0, y: end.1 } } }
+fn from_middle(end: (Int, Int)) -> Stroke {
+  Stroke { from: middle, to: Point { x: end.0, y: end.1 } }
+}
 
-// `stroke` and `path` are where lines from the middle of the cup end. `at` is the middle of the foam.
+// `stroke` and `path` are where lines from the middle of the cup end. `at` is the middle of the
+// foam.
 pub fn pour(
   spilled: Int = 0,
   rounds: Int = 1,
@@ -33,6 +36,7 @@ pub fn pour(
     spilled,
     widest_puddle: if spilled == 0 { none } else { Point { x: 1140, y: 0 } },
     is_full: false,
+    milk: 100,
     ran_dry,
   }
 }

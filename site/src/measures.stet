@@ -2,7 +2,7 @@
 import shading { Vec2, vec2 }
 import ./movements { Movements, Point, Stroke, Way, path_in }
 import ./pour/cup { Cup }
-import ./pour/ledger { Specks }
+import ./pour/ledger { Milk, Specks }
 import ./pour/replay { Recording, cup_after }
 
 // `on_left` counts the specks to the left of the stroke's line, and is 0 if there's no stroke.
@@ -10,6 +10,7 @@ pub data Foam { specks: Specks, middle: Point, on_left: Specks }
   where 0 < specks and on_left <= specks
 
 // `widest_puddle` and `is_full` tell why milk was spilled, and `path` why a stroke fell short.
+// `milk` is what the pitcher started with.
 pub data Measures {
   movements: Movements,
   path: Stroke?,
@@ -17,6 +18,7 @@ pub data Measures {
   spilled: Specks,
   widest_puddle: Point?,
   is_full: Bool,
+  milk: Milk,
   ran_dry: Bool,
 }
 
@@ -27,7 +29,7 @@ pub fn Measures.new(recording: Recording, cup: Cup) -> Measures {
   // So a pour's measures depend on nothing but its recording.
   proved require identical(cup, cup_after(recording.milk, recording.start, recording.hands))
   claim result.spilled == cup.ledger.spilled and result.on_top() == cup.ledger.on_top
-  claim result.ran_dry == (cup.ledger.in_pitcher == 0)
+  claim result.milk == recording.milk and result.ran_dry == (cup.ledger.in_pitcher == 0)
 
   made = Movements.of(recording)
   Measures {
@@ -37,6 +39,7 @@ pub fn Measures.new(recording: Recording, cup: Cup) -> Measures {
     spilled: cup.ledger.spilled,
     widest_puddle: cup.puddles.max_by(puddle => puddle.specks).map(puddle => Point.near(puddle.at)),
     is_full: cup.ledger.is_cup_full(),
+    milk: recording.milk,
     ran_dry: cup.ledger.in_pitcher == 0,
   }
 }

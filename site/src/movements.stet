@@ -3,7 +3,6 @@
 // Lengths are in a Hand's whole thousandths of the cup's radius, so a limit can be met exactly.
 import shading { Vec2 }
 import ./pour/hand { Hand, Offset, ticks_per_second }
-import ./pour/ledger { specks_per_ml }
 import ./pour/pitcher { Pitcher }
 import ./pour/replay { Recording }
 
@@ -40,9 +39,11 @@ pub fn Way.length_squared(self) -> Int { @dot(self) }
 
 pub fn Stroke.way(self) -> Way { @from.way_to(@to) }
 
+// Nothing that she does after the last milk has left the spout counts.
 pub fn Movements.of(recording: Recording) -> Movements {
-  low_holds = low_holds_in(recording.hands)
-  Movements { low_holds, turns: low_holds.flat_map(turns_in), stroke: stroke_in(recording) }
+  pouring = recording.until_last_milk()
+  low_holds = low_holds_in(pouring.hands)
+  Movements { low_holds, turns: low_holds.flat_map(turns_in), stroke: stroke_in(pouring) }
 }
 
 pub fn Movements.rounds(self) -> Int { @low_holds.count(hold => hold.size >= shortest_round) }
@@ -81,19 +82,17 @@ fn turns_in(hold: [Point]) -> List<Point> {
   turns
 }
 
-// A pitcher that's empty, or whose stream is still waiting to start, pours nothing however it's
-// held. So this follows the pitcher too.
+// A pitcher whose stream is still waiting to start pours nothing however it's held. So this follows
+// the pitcher too.
 fn stroke_in(recording: Recording) -> Stroke? {
-  var jug = Pitcher { aim: recording.start.place() }, poured = 0
+  var jug = Pitcher { aim: recording.start.place() }
   var first: Point? = none, last: Point? = none
   for held in recording.hands {
     jug.follow(held)
     if held.grip == :low { first = none }
-    if held.grip == :high and jug.flow > 0 and poured < recording.milk * specks_per_ml {
+    if held.grip == :high and jug.flow > 0 {
       (first, last) = (first else point_of(held), point_of(held))
     }
-
-    poured += jug.flow
   }
 
   stroke_between(try first, try last)
@@ -109,7 +108,7 @@ pub fn path_in(recording: Recording) -> Stroke? {
     is_away = held == hand.resting or held == Hand.at(jug.aim, :upright)
     jug.follow(held)
     match held.grip {
-      :low => first = none
+      :low => if jug.flow > 0 { first = none }
       :high => (first, last) = (first else edge_toward(held, previous else held), point_of(held))
       :upright => if previous is some(inside)
           and inside.grip == :high

@@ -51,6 +51,9 @@ test "a tremor neither makes a turn nor hides one" {
   expect turns_at(across(:low, [0, 60, 50, 120, 110, 130, 70, 80, 20, -90, 10])) == [130, -90]
 }
 
+// A low hold empties 180 ml in this many ticks.
+const lasting_ticks = 757
+
 // The most reversals among any of the places, in order, that are each 4 mm from the one before.
 fn slow_turns(places: [Offset]) -> Int {
   var arriving_right = List<Int>(), arriving_left = List<Int>()
@@ -70,7 +73,8 @@ fn slow_turns(places: [Offset]) -> Int {
 
 test "turns are counted as a search of every zigzag counts them" (steps: List<u8>) {
   places = steps.map(step => Offset(Int(step % 12) * 25))
-  expect turns_at(across(:low, places)).size == slow_turns(places)
+  expect turns_at(across(:low, places)).size
+    == slow_turns(places[..min(places.size, lasting_ticks)])
 }
 
 fn line(from: Offset, to: Offset) -> Stroke {
@@ -100,6 +104,21 @@ test "a pitcher that pours no milk makes no stroke" {
   // The stream waits for the pitcher to reach the hand, which it never does here.
   flick = across(:high, [-800, 800])
   expect made_by(still(:low, 20) + still(:upright, 20) + flick).stroke is none
+}
+
+test "a round or a turn that the milk runs out in only counts as far as it got" {
+  expect made_by(still(:low, lasting_ticks - 2) + across(:low, [100, 0])).turns.size == 1
+  expect made_by(still(:low, lasting_ticks - 1) + across(:low, [100, 0])).turns.is_empty()
+
+  second = still(:high, 1) + still(:low, 100)
+  expect made_by(still(:low, lasting_ticks - 16) + second).rounds() == 2
+  expect made_by(still(:low, lasting_ticks - 15) + second).rounds() == 1
+}
+
+test "a last click that's too brief for the stream to start cancels no stroke" {
+  stroked = still(:low, 20) + across(:high, [0, 300]) + List.filled(30, hand.resting)
+  expect made_by(stroked + still(:low, 2)).stroke == line(0, 300)
+  expect made_by(stroked + still(:low, 5)).stroke is none
 }
 
 test "a stroke ends where the milk runs out" {

@@ -205,6 +205,24 @@ test "an empty pitcher is blamed for too little foam, and for a missing or short
   expect told(hers, pour(ran_dry: true)) == told(hers)
 }
 
+test "an empty pitcher is blamed for too few rounds only if she has less foam than the model" {
+  model = pour(rounds: 2)
+  expect told(pour(specks: 999, ran_dry: true), model) == ran_out
+  expect told(pour(specks: 1000, ran_dry: true), model).starts_with("Pour 1 more round")
+  expect told(pour(specks: 999), model).starts_with("Pour 1 more round")
+}
+
+test "with 150 ml or more, running dry changes no sentence" {
+  hers = each(
+    pour(rounds: 0, specks: 999),
+    pour(specks: 849),
+    pour(stroke: none),
+    pour(stroke: (0, 749)),
+  )
+  expect told(Measures { ..hers, milk: 140, ran_dry: true }) == ran_out
+  expect told(Measures { ..hers, milk: each(150, 180), ran_dry: true }) == told(hers)
+}
+
 test "an empty pitcher changes no other sentence" {
   hers = each(
     pour(),
