@@ -92,9 +92,9 @@ pub fn finish_heart(tab: BrowserTab, x: F64 = 0.0) {
 }
 
 // Saves a pour for Heart as another tab would. The JSON is spelled out, as in old_pours.tests.
-pub fn store_heart(tab: BrowserTab, number: Int, score: Int, at: Int = 0) {
+pub fn store_heart(tab: BrowserTab, number: Int, score: Int, at: Int = 0, is_slow: Bool = false) {
   grade = "\"grade\":\{\"lesson\":\"heart\",\"score\":{score}}"
-  serving = "\{\"serving\":\{\"at\":{at + number},\"is_slow\":false,{grade}},"
+  serving = "\{\"serving\":\{\"at\":{at + number},\"is_slow\":{is_slow},{grade}},"
   tab.store_file(
     "pours/{number}",
     (serving + record(number, OldPour.wiggle.saved_text())[1..]).bytes,

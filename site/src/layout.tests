@@ -1,0 +1,88 @@
+// The page in windows of any size.
+import test_tabs { BoundingBox, BrowserTab, css, role }
+import ./viewing {
+  her_cup, her_figures, open_page, pass_time, pour_low, serve, store_heart, to_pixels,
+}
+
+with test_tabs
+
+// She has ten pours for Heart, every other one slow. The last has the longest figures.
+fn open_after_ten_pours(is_touch_screen: Bool) -> BrowserTab {
+  tab = open_page(is_touch_screen)
+  for number in 1..=9 { store_heart(tab, number, 7, is_slow: number % 2 == 1) }
+  pour_low(tab, 0.45, 0.45, 1s)
+  serve(tab)
+  tab
+}
+
+// Edges can fall between pixels, so half of one is let go all around.
+fn trimmed(box: BoundingBox) -> BoundingBox {
+  BoundingBox { x: box.x + 0.5, y: box.y + 0.5, width: box.width - 1.0, height: box.height - 1.0 }
+}
+
+fn holds(outer: BoundingBox, inner: BoundingBox) -> Bool {
+  outer.x <= inner.x
+    and inner.x + inner.width <= outer.x + outer.width
+    and outer.y <= inner.y
+    and inner.y + inner.height <= outer.y + outer.height
+}
+
+// Whether each of these parts is whole inside one of the panels, and clear of the other parts.
+fn are_laid_out(tab: BrowserTab, panels: Str, parts: Str) -> Bool {
+  (outers, boxes) = (tab.bounding_boxes(css(panels)), tab.bounding_boxes(css(parts)).map(trimmed))
+  boxes.all(box => {
+    outers.any(outer => holds(outer, box)) and boxes.count(other => other.overlaps(box)) == 1
+  })
+}
+
+const panels_and_parts: List<(Text, Text)> = [
+  ("main", "main > :is(header, .station, .trainer, .shelf)"),
+  ("main > header", "h1, .how li, main > header label"),
+  (".station", ".station :is(h2, p, button, canvas, dt, dd), .recent li"),
+  (".trainer", ".verdict, .sentence, .tile"),
+  (".tile", ".tile > *"),
+]
+
+// What's wrong with the page in a window of this size.
+fn faults_at(tab: BrowserTab, width: Int, height: Int) -> List<Text> {
+  tab.resize(width, height)
+  var faults = List<Text>()
+  across = to_pixels(tab, her_cup, 1.0, 0.0).0 - to_pixels(tab, her_cup, -1.0, 0.0).0
+  if across < 120.0 { faults.push("her cup is {across.to_fixed(0)} px") }
+  if tab.overflows_horizontally(css("html, .station, .station p, .tile")) {
+    faults.push("too wide")
+  }
+
+  for (panels, parts) in panels_and_parts {
+    if not are_laid_out(tab, panels, parts) { faults.push("cut off or overlapping in {panels}") }
+  }
+
+  faults.map(fault => "{width}x{height}: {fault}")
+}
+
+const small_windows = [(320, 568), (500, 500), (600, 560), (640, 360), (568, 320), (427, 217)]
+
+test "in a small window her cup is 120 px across, and every word, figure and score shows" {
+  set_time_limit(10m)
+  tab = open_after_ten_pours(each(false, true))
+  expect tab.count(css(".recent li")) == 10 and tab.count(role(:img, "slow")) == 5
+  expect small_windows.flat_map(((width, height)) => faults_at(tab, width, height)) == []
+}
+
+test "in a small window, a finger beside her cup scrolls the page and pours nothing" {
+  set_time_limit(10m)
+  tab = open_page(is_touch_screen: true)
+  beside = css(".hers .side-view")
+  for (width, height) in small_windows {
+    tab.resize(width, height)
+    tab.scroll_by(css("h1"), 0.0, -2000.0)
+    tab.finger_down(beside, 20.0, 20.0)
+    before = tab.bounding_box(beside)
+    tab.finger_move(beside, 20.0, -60.0)
+    tab.finger_up()
+    pass_time(tab, 200ms)
+    expect before.width >= 44.0 and tab.bounding_box(beside).y < before.y
+  }
+
+  expect her_figures(tab) == [1800, 0, 0, 0]
+}
