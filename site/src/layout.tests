@@ -6,10 +6,14 @@ import ./viewing {
 
 with test_tabs
 
-// She has ten pours for Heart, every other one slow. The last has the longest figures.
-fn open_after_ten_pours(is_touch_screen: Bool) -> BrowserTab {
+// She has ten pours for Heart, and every other one is slow unless this says otherwise. The last has
+// the longest figures.
+fn open_after_ten_pours(is_touch_screen: Bool, slow_every: Int = 2) -> BrowserTab {
   tab = open_page(is_touch_screen)
-  for number in 1..=9 { store_heart(tab, number, 7, is_slow: number % 2 == 1) }
+  for number in 1..=9 {
+    store_heart(tab, number, 7, is_slow: (number - 1) % slow_every == 0)
+  }
+
   pour_low(tab, 0.45, 0.45, 1s)
   serve(tab)
   tab
@@ -67,6 +71,36 @@ test "in a small window her cup is 120 px across, and every word, figure and sco
   tab = open_after_ten_pours(each(false, true))
   expect tab.count(css(".recent li")) == 10 and tab.count(role(:img, "slow")) == 5
   expect small_windows.flat_map(((width, height)) => faults_at(tab, width, height)) == []
+}
+
+// Layouts are tightest on either side of where they change, which is at multiples of 8 px.
+const widths = [
+  320, 344, 383, 384, 432, 479, 480, 567, 568, 640, 703, 704, 768, 791, 792, 896, 1024, 1920,
+]
+
+const heights = [163, 390, 480, 575, 576, 800, 1400]
+
+type Scene = judged | pouring | beside_her_own
+
+test "in any window 320 px wide or more, her cup is 120 px across and everything shows" {
+  set_time_limit(15m)
+  (scene, is_touch_screen) =
+    each((Scene.judged, false), (Scene.pouring, true), (Scene.beside_her_own, true))
+  tab = open_after_ten_pours(is_touch_screen, slow_every: 1)
+  match scene {
+    :judged => {}
+    :pouring => pour_low(tab, 0.0, 0.0, 2500ms)
+    :beside_her_own => {
+      store_heart(tab, 1500, 7)
+      pass_time(tab, 200ms)
+      tab.click("Pour 1500")
+      pass_time(tab, 4s)
+    }
+  }
+
+  for width in widths {
+    expect heights.flat_map(height => faults_at(tab, width, height)) == []
+  }
 }
 
 test "in a small window, a finger beside her cup scrolls the page and pours nothing" {
