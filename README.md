@@ -25,6 +25,8 @@ The first pointer that presses has the pitcher until it lets go, and other finge
 
 The shelf has four lessons (a heart, a tulip, a rosetta and a swan) and every cup that you've poured, which your browser keeps. The page stays on Heart until you pick something else, and repeats it until you first pour or pick. Pick any of them, and it replays in time with your next attempt. A ring on your cup marks where it's pouring, and afterward your cup gets a card that judges it against that pour. Slow halves the speed of both. If two pours get the same number, as they can from two tabs or an Undo, the later is shown as "Pour 3 (2)". If the pour that's being replayed is thrown away, the heart takes its place.
 
+In any window at least 320 px wide, your cup is at least 120 px across, and no word, figure or score is cut off or overlaps another. If that doesn't all fit, the page scrolls. A finger on your cup's picture pours, so scroll from anywhere else, such as the side view beside it.
+
 ## The milk
 
 Milk sets how much your pitcher starts each cup with, from 60 to 180 ml in steps of 10. Drag it, tap it, or use the arrows on it. It's 180 whenever the page opens, and the lessons use 81 to 95. When the milk runs out, the stream stops and you're told that the pitcher is empty. A pour counts for its lesson whatever the amount.
@@ -149,7 +151,7 @@ Proved:
 - Against itself, any pour passes every check but Spill, and passes that too if it spilled at most 0.5 ml.
 - Beside a model that has foam and a stroke, a cup with no stroke scores at most 5, and one with no foam at most 4.
 
-These are only tested: that what you do with an empty pitcher changes no check, which is tried with random movements after each lesson has run dry; finding the last milk, the low holds, the turns, the stroke, your raised hand's path, the middle of the foam and its split; the words and figures on the card; the marks on your cup; that the card uses the right two pours; that it covers and moves nothing, on six sizes of screen; and your cup's size on a phone.
+These are only tested: that what you do with an empty pitcher changes no check, which is tried with random movements after each lesson has run dry; finding the last milk, the low holds, the turns, the stroke, your raised hand's path, the middle of the foam and its split; the words and figures on the card; the marks on your cup; that the card uses the right two pours; that it covers and moves nothing, on six sizes of screen; and the layout, with your cup's size, in 140 windows from 320 by 163 to 1920 by 1400 and on a phone.
 
 ### Progress is what the pours on the shelf earn
 

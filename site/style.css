@@ -9,16 +9,19 @@
   --faint: #c4b2a0;
   --her-ink: #ff9d8c;
   --model-ink: #6fd0d6;
+
+  /* A cup is two thirds of its picture, so it's never under 120 px across. The page scrolls instead. */
+  --least-picture: 184px;
+  --least-station: calc(var(--least-picture) + 6rem);
 }
 
 body { background: #17100c; }
 
 main {
   display: grid;
-  grid-template: auto minmax(0, 1fr) auto auto / repeat(2, minmax(0, 1fr));
+  grid-template: auto minmax(var(--least-station), 1fr) auto auto / repeat(2, minmax(0, 1fr));
   gap: 0.6rem;
-  height: 100dvh;
-  min-height: 22rem;
+  min-height: 100svh;
   padding: 0.6rem;
   color: var(--cream);
 }
@@ -37,10 +40,11 @@ main > header label { flex: none; margin: 0; font-size: 0.85rem; }
 
 main > .alert { position: fixed; inset: 45% 0 auto; width: fit-content; margin: auto; background: var(--panel); }
 
-/* A station is one cup, with its figures under it. */
+/* A station is one cup, with its figures under it. Both keep room for the last ten scores, so that
+   the cups are level and never move. */
 .station {
   display: grid;
-  grid-template: "title title" auto "side view" minmax(0, 1fr) "figures figures" auto / auto minmax(0, 1fr);
+  grid-template: "title title" auto "recent recent" minmax(var(--recent, 1.1rem), auto) "side view" minmax(0, 1fr) "figures figures" auto / auto minmax(0, 1fr);
   overflow: hidden;
   container-type: size;
   border-radius: 0.8rem;
@@ -48,11 +52,12 @@ main > .alert { position: fixed; inset: 45% 0 auto; width: fit-content; margin: 
   user-select: none;
 }
 
-.station > header { grid-area: title; display: flex; align-items: center; height: 2.7rem; padding: 0 0.3rem 0 0.9rem; }
+.station > header { grid-area: title; display: flex; align-items: center; min-height: 2.3rem; padding: 0 0.3rem 0 0.9rem; }
+.station > header button { flex: none; max-height: 2.3rem; min-height: 0; }
 .station hgroup { display: flex; flex: 1; align-items: center; gap: 0.8rem; margin: 0; }
 .station h2 { margin: 0; font-size: 1.1rem; white-space: nowrap; color: var(--caramel); }
 .station hgroup p { margin: 0; font-size: 0.92rem; line-height: 1.2; color: var(--cream); }
-.likeness { font-size: 0.85em; color: var(--faint); white-space: nowrap; }
+.likeness { font-size: max(0.85em, 0.65rem); color: var(--faint); }
 
 .cup { grid-area: view; width: 100%; height: 100%; }
 .hers .cup { cursor: crosshair; touch-action: none; outline-offset: -3px; }
@@ -66,7 +71,7 @@ main > .alert { position: fixed; inset: 45% 0 auto; width: fit-content; margin: 
 .marks text { fill: var(--ink); stroke: #fff; stroke-width: 30; paint-order: stroke; font: 700 190px var(--font-sans); text-anchor: middle; dominant-baseline: central; }
 
 /* It's as large as its height allows, while leaving the cup most of the width. */
-.side-view { grid-area: side; align-self: end; width: min(39cqw, 0.8 * (100cqh - var(--captions, 5.3rem))); aspect-ratio: 4 / 5; }
+.side-view { grid-area: side; align-self: end; width: min(39cqw, 0.8 * (100cqh - var(--captions, 6rem)), 100cqw - var(--least-picture)); aspect-ratio: 4 / 5; }
 
 .station > footer { grid-area: figures; }
 .bar { display: flex; height: 0.45rem; }
@@ -86,7 +91,7 @@ main > .alert { position: fixed; inset: 45% 0 auto; width: fit-content; margin: 
 .trainer {
   grid-column: 1 / -1;
   display: grid;
-  grid-template: 2.1rem 3.5rem / minmax(0, 1fr);
+  grid-template: minmax(2.2rem, auto) 3.5rem / minmax(0, 1fr);
   padding: 0 0.4rem 0.4rem;
   border-radius: 0.8rem;
   background: var(--panel);
@@ -95,7 +100,7 @@ main > .alert { position: fixed; inset: 45% 0 auto; width: fit-content; margin: 
 
 .trainer > p { display: flex; align-items: center; gap: 0.7rem; margin: 0; padding-inline: 0.5rem; font-size: 0.95rem; line-height: 1.15; color: var(--faint); }
 .verdict { display: grid; flex: none; justify-items: center; }
-.verdict small { font-size: 0.62rem; line-height: 1; }
+.verdict small { font-size: 0.65rem; line-height: 1; }
 .score { font: 700 1.4rem / 1 var(--font-heading); color: var(--caramel); }
 .sentence { color: var(--cream); }
 .trainer ul { display: grid; grid-template: minmax(0, 1fr) / repeat(4, minmax(0, 3fr)) minmax(0, 3.8fr) minmax(0, 4.6fr) minmax(0, 3.6fr); gap: 0.25rem; margin: 0; padding: 0; list-style: none; }
@@ -118,7 +123,7 @@ button.tile { outline-offset: -2px; }
 .exhibit + h2 { margin-left: 1.2rem; }
 .shelf p { flex: 0 0 16rem; margin: 0 0.5rem; font-size: 0.82rem; color: var(--faint); }
 .shelf p.problem { flex: 0 0 7rem; color: #f0917f; }
-.shelf button { --glaze: #43888c; display: grid; grid-area: 1 / 1; justify-items: center; gap: 0.2rem; width: 100%; padding: 0.5rem 0.7rem 0.85rem; border-radius: 0.7rem; font-size: 0.75rem; outline-offset: -2px; }
+.shelf button { --glaze: #43888c; display: grid; grid-area: 1 / 1; justify-items: center; gap: 0.2rem; width: 100%; padding: 0.5rem 0.7rem 0.95rem; border-radius: 0.7rem; font-size: 0.75rem; outline-offset: -2px; }
 .shelf button.own { --glaze: #b23d33; }
 .shelf button:hover { background: var(--panel); }
 .shelf button[aria-pressed="true"] { background: #4a3323; }
@@ -129,8 +134,8 @@ button.tile { outline-offset: -2px; }
 .exhibit .tag { align-self: start; padding: 0.05em 0.45em; border-radius: 1em; background: #78828c; color: #17100c; font-weight: 700; }
 .exhibit .learned { background: #8fd68a; }
 
-.recent { grid-area: side / side / view / view; z-index: 1; place-self: start; display: flex; gap: 0.6em; padding: 0 0.9rem 0.1rem; border-end-end-radius: 0.5rem; background: var(--panel); font-size: 0.8rem; line-height: 1.3; color: var(--faint); white-space: nowrap; }
-.recent ol { display: flex; gap: 0.45em; margin: 0; padding: 0; list-style: none; font-weight: 700; color: var(--cream); }
+.recent { grid-area: recent; display: flex; gap: 0.6em; padding-inline: 0.9rem; font-size: 0.8rem; line-height: 1.3; color: var(--faint); white-space: nowrap; }
+.recent ol { display: flex; flex-wrap: wrap; gap: 0 0.45em; margin: 0; padding: 0; list-style: none; font-weight: 700; color: var(--cream); }
 .recent li { display: flex; align-items: center; margin: 0; }
 .recent .top { color: #8fd68a; }
 .recent svg { display: block; width: 0.95em; height: 0.95em; color: var(--faint); }
@@ -139,40 +144,42 @@ button.tile { outline-offset: -2px; }
 .small-cup canvas { display: block; width: 100%; height: 100%; }
 
 @container (width < 33rem) {
-  .station dl { display: flex; justify-content: space-between; padding: 0.2rem 0.5rem; font-size: min(0.72rem, 2.75cqw); line-height: 1.25; }
+  .station dl { display: flex; justify-content: space-between; padding: 0.2rem 0.5rem; font-size: clamp(0.625rem, 2.75cqw, 0.72rem); line-height: 1.25; }
   .station hgroup p { font-size: 0.8rem; }
-  .side-view { --captions: 4.5rem; }
+  .side-view { --captions: 5.2rem; }
 }
 
-@container (width < 21rem) {
+@container (width < 22.25rem) {
   .station > header { padding-left: 0.5rem; }
+  .station > header button { max-width: 2.3rem; min-width: 0; }
   .station hgroup { gap: 0.4rem; }
   .station h2 { font-size: 0.9rem; }
   .station hgroup p { font-size: 0.68rem; line-height: 1.1; }
   .station dl { font-size: 0.66rem; }
   .station dl div { flex-direction: column; }
-  .side-view { --captions: 5.3rem; }
+  .side-view { --captions: 6rem; }
+  .recent { padding-inline: 0.5rem; font-size: 0.68rem; }
+  .recent ol { column-gap: 0.3em; }
 }
 
 @media (width < 44rem) or (height < 30rem) {
   main { gap: 0.4rem; padding: 0.4rem; }
   h1 { font-size: 1.1rem; }
   .small-cup { width: 2.5rem; height: 2.5rem; }
-  .shelf button { padding: 0.35rem 0.4rem 0.7rem; }
+  .shelf button { padding: 0.35rem 0.4rem 0.9rem; }
   .exhibit + h2 { margin-left: 0.3rem; }
-  .exhibit small { font-size: 0.6rem; }
+  .exhibit small { font-size: 0.65rem; }
   .shelf p { flex: 1 0 5.5rem; font-size: 0.65rem; line-height: 1.2; margin: 0; }
-  .station > header { height: 2.3rem; }
   .trainer > p { font-size: 0.8rem; }
   .score { font-size: 1.2rem; }
-  .tile { font-size: min(0.7rem, 3vw); line-height: 1.2; }
+  .tile { padding-inline: 0.3em; font-size: 0.7rem; line-height: 1.2; }
 }
 
-@media (44rem <= width < 64rem) { .tile { font-size: 0.68rem; } }
+@media (44rem <= width < 64rem) { .tile { padding-inline: 0.3em; font-size: 0.68rem; line-height: 1.15; } }
 
 /* In a narrow window the checks take two rows. */
 @media (width < 44rem) {
-  .trainer { grid-template-rows: 2.3rem 5.7rem; }
+  .trainer { grid-template-rows: minmax(2.3rem, auto) 5.7rem; }
   .trainer ul { grid-template: repeat(2, minmax(0, 1fr)) / repeat(24, minmax(0, 1fr)); }
   .trainer li { grid-column: span 6; }
   .trainer li:nth-child(5) { grid-column: span 8; }
@@ -180,10 +187,18 @@ button.tile { outline-offset: -2px; }
   .trainer li:nth-child(7) { grid-column: span 7; }
 }
 
-/* In a low window the card stands beside the cups. */
-@media (height < 36rem) and (aspect-ratio >= 1) {
-  main { grid-template: auto minmax(0, 1fr) auto / repeat(2, minmax(0, 1fr)) 16.5rem; }
-  .trainer { grid-area: 2 / 3 / 4; grid-template-rows: 4rem minmax(0, 1fr); }
+/* In the narrowest they take three. */
+@media (width < 24rem) {
+  .trainer { grid-template-rows: minmax(3rem, auto) 8.7rem; }
+  .trainer ul { grid-template: repeat(3, minmax(0, 1fr)) / repeat(6, minmax(0, 1fr)); }
+  .trainer li:nth-child(n) { grid-column: span 2; }
+  .trainer li:nth-child(n + 4) { grid-column: span 3; }
+}
+
+/* In a low window the card stands beside the cups, if that leaves them room. */
+@media (height < 36rem) and (width >= 49.5rem) {
+  main { grid-template: auto minmax(var(--least-station), 1fr) auto / repeat(2, minmax(0, 1fr)) 16.5rem; }
+  .trainer { grid-area: 2 / 3 / 4; grid-template-rows: minmax(4rem, auto) minmax(0, 1fr); }
   .trainer ul { grid-template: repeat(4, minmax(0, 1fr)) / minmax(0, 4fr) minmax(0, 5fr); }
   .trainer li:nth-child(n) { grid-column: auto; }
   .trainer > p { font-size: 0.8rem; }
@@ -198,10 +213,10 @@ button.tile { outline-offset: -2px; }
   .how { order: 1; width: 100%; }
 }
 
-/* In a tall window the replay goes above her cup, and is smaller. */
-@media (aspect-ratio < 1) {
-  main { grid-template: auto minmax(0, 2fr) minmax(0, 2.8fr) auto auto / minmax(0, 1fr); min-height: 47rem; }
-  .recent { justify-self: end; padding-inline: 0.5rem; border-radius: 0 0 0 0.5rem; font-size: 0.72rem; }
+/* In a tall or narrow window the replay goes above her cup, and is smaller. */
+@media (aspect-ratio < 1) or (width < 35.5rem) {
+  main { grid-template: auto minmax(12rem, 2fr) minmax(calc(var(--least-station) - 1.1rem), 2.8fr) auto auto / minmax(0, 1fr); }
+  .hers { --recent: 0rem; }
 }
 
 /* A phone has no room for the controls beside the title. */
@@ -215,9 +230,7 @@ button.tile { outline-offset: -2px; }
 @media (width < 30rem) and (aspect-ratio < 1) {
   main {
     --room: calc(max(100svh, 40rem) - 10.5rem);
-    grid-template-rows: auto minmax(min(13rem, 0.38 * var(--room)), 1fr) min(70vw + 4rem, 0.62 * var(--room)) auto auto;
-    height: auto;
-    min-height: 100svh;
+    grid-template-rows: auto minmax(clamp(12rem, 0.38 * var(--room), 14rem), 1fr) min(70vw + 4rem, 0.62 * var(--room)) auto auto;
   }
 
   .hers .side-view { width: clamp(22cqw, 100cqw - (100cqh - 4rem), 39cqw); }

@@ -73,9 +73,10 @@ test "in a small window her cup is 120 px across, and every word, figure and sco
   expect small_windows.flat_map(((width, height)) => faults_at(tab, width, height)) == []
 }
 
-// Layouts are tightest on either side of where they change, which is at multiples of 8 px.
+// Layouts are tightest on either side of where they change.
 const widths = [
-  320, 344, 383, 384, 432, 479, 480, 567, 568, 640, 703, 704, 768, 791, 792, 896, 1024, 1920,
+  320, 368, 369, 383, 384, 432, 479, 480, 567, 568, 640, 703, 704, 732, 768, 791, 792, 896, 1024,
+  1920,
 ]
 
 const heights = [163, 390, 480, 575, 576, 800, 1400]
@@ -110,9 +111,9 @@ test "in a small window, a finger beside her cup scrolls the page and pours noth
   for (width, height) in small_windows {
     tab.resize(width, height)
     tab.scroll_by(css("h1"), 0.0, -2000.0)
-    tab.finger_down(beside, 20.0, 20.0)
+    tab.finger_down(beside, 20.0, 60.0)
     before = tab.bounding_box(beside)
-    tab.finger_move(beside, 20.0, -60.0)
+    tab.finger_move(beside, 20.0, 10.0)
     tab.finger_up()
     pass_time(tab, 200ms)
     expect before.width >= 44.0 and tab.bounding_box(beside).y < before.y
