@@ -134,6 +134,7 @@ Proved:
 
 The proofs stop at the shelf, and compare pours within one version of the page. These are only tested:
 
+- Space that's still down when you come back from another tab isn't taken for a new press.
 - Picking a pour on the shelf plays that pour's recording.
 - A cup is served about two seconds after the milk stops, or half a second after its tab is hidden. The browser asks before you leave one that isn't served. If you leave anyway, or the browser is killed, that cup is lost.
 - The browser keeps a wiggle, a high stroke, a spill and an overflow through a reload, and keeps the pours of two tabs that serve at once. If it has no room, you're told, and can still replay the pour on that visit.
@@ -161,13 +162,15 @@ No progress is saved. Each pour is saved with its lesson, its score, whether it 
 - The best is the highest of their scores, and there's none if there are no such pours. The last ten are the latest ten.
 - It's Learned just when three in a row score 7, leaving out slow ones. So it never is without three 7s at full speed.
 
+It's also proved that the page puts on no replay but Heart except by way of picking one. That it picks nothing for you while you get ready is only tested.
+
 These are only tested: giving a pour its lesson, score, time and slow mark as it's served; getting the list from the shelf after a throw, an Undo, damage, a reload or another tab's pour; and showing the progress.
 
 ### The rest
 
 It's also proved that a likeness is from 0 to 100%, and is 100% just when the two cups' small pictures are the same, and that the titles which are made for your pours all differ.
 
-Of the controls, it's proved that no other pointer disturbs the one that's down, and that a key's repeats change nothing. Between cups, keys start over the cup unless a pointer has placed the pitcher. No key makes it jump from under a pointer, or while you're holding it during a pour. Once you've put it down, an arrow or Space picks it up over the middle, and pours there if your cup hasn't been served yet.
+Of the controls, it's proved that no other pointer disturbs the one that's down, and that a key's repeats change nothing. Between cups, keys start over the cup unless a pointer has placed the pitcher. A key going down never picks it up afresh from under a pointer, or while you're holding it during a pour. How a held arrow then moves it is only tested, and it does jump inward if the mouse is over 52 mm to one side of the middle. Once you've put it down, an arrow or Space picks it up over the middle, and pours there if your cup hasn't been served yet.
 
 These are only tested: that low milk bends earlier foam and high milk drags it, that wiggling makes leaves and the last stroke makes a heart, the shapes of the tulip and the swan, that foam stays inside the cup, the rest of the controls and the shelf, and the hints. So is all that's drawn. site/src/app.tests reads the page's text, and looks in its pictures for the foam, crema, crockery, pitcher, stream, sunken milk, puddles, guide ring and side views, and for the level in the jug. portrait.tests checks that the shelf's pictures are smooth. Those tests use a software GPU, and the page hasn't been tried on a real one. The shelf also says if the browser refuses to open your saved pours, which has only been tried by hand. If the browser can't start a worker, or a cup is served before its lesson has been measured in the background, the page measures the model itself, which no test makes it do.
 
