@@ -162,7 +162,7 @@ No progress is saved. Each pour is saved with its lesson, its score, whether it 
 - The best is the highest of their scores, and there's none if there are no such pours. The last ten are the latest ten.
 - It's Learned just when three in a row score 7, leaving out slow ones. So it never is without three 7s at full speed.
 
-It's also proved that the page puts on no replay but Heart except by way of picking one. That it picks nothing for you while you get ready is only tested.
+That the page stays on Heart while you get ready, so that your first cup counts for it, is only tested.
 
 These are only tested: giving a pour its lesson, score, time and slow mark as it's served; getting the list from the shelf after a throw, an Undo, damage, a reload or another tab's pour; and showing the progress.
 

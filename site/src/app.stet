@@ -19,8 +19,8 @@ claim never uses Practice.step except [studio.run_tick]
 // Nor is one served without spending the presses that she's holding.
 claim never uses Practice.step except [Practice.follow]
 
-// Her cup counts for the pour that's being replayed, so the page puts on nothing but Heart unasked.
-claim before studio.cue(choice) { choice == :lesson(:heart) or studio.choose(choice) called }
+// Her cup counts for the pour that's being replayed, so only picking one changes which that is.
+claim never uses studio.cue except [studio.choose]
 
 view Page() {
   <main

@@ -113,7 +113,7 @@ task repeat_heart {
   run while @is_getting_ready and @is_replay_over
 
   await sleep(3s)
-  cue(:lesson(:heart))
+  @cued = shelf.recording_of(@chosen)
 }
 
 // A browser may take its GPU away, as after a long sleep, and then have none for a while. The cups
