@@ -83,7 +83,13 @@ Pours count in the order that they were served, in whichever tab, and Undo puts 
 
 - **The physics can't change.** A saved pour holds only its milk and the hand's movements, and must always replay as it did. Tests refuse a change that would alter one.
 - **A quick swipe outruns the milk.** A stream that has stopped only starts again once the pitcher is moving at 240 mm a second or less. So after lifting your finger for half a second, give Heart's swipe of 51 mm at least 0.3 seconds. In 0.25 its stroke is too short, and in 0.15 no milk falls. The card then tells you to stroke more slowly, unless you crossed the cup between two frames, which it can't see.
-- **The pitcher can drip at the rim.** Coming back from rest to the cup's right edge, it spills up to six specks, which make a small puddle while Spilled shows 0.0, or up to 0.2 once the pitcher is empty.
+- **A finger that slides as it lands starts no cup.** A slide of 2.8 mm counts as a swipe, so on a phone 8 px is enough. You have to lift it and touch again.
+- **The pitcher can drip at the rim.** Coming back from rest to the cup's right edge, it can spill 20 specks, which make a small puddle and show as 0.1 ml while there's still milk in the pitcher.
+- **An arrow makes the pitcher jump from under a mouse that's far outside the cup.** The arrows only reach 52 mm to each side of the middle, and pull it in to there.
+- **Balance and Stroke can fail with figures that seem to pass,** because the figures are rounded. Balance can fail while it shows 60% against 50%, and Stroke at 30 mm against 39.
+- **The two figures for a spill can differ.** Once the pitcher is empty, Spilled can show 0.2 ml more than the card's Spill.
+- **A restart of the GPU can blank the shelf's pictures** until you reload. The pours themselves are safe.
+- **A shelf of hundreds of pours is slow to open,** and a cup that's served meanwhile can be misnumbered, as in "Pour 1 (2)". With no real GPU, 500 pours took about 11 seconds.
 - **The spout rests at only two heights,** 8 mm and 80 mm. So the foam beneath decides a speck's fate for just the few ticks in between.
 - **A saved pour has no checksum.** One whose numbers have been altered, and are still valid, replays as another cup or counts with another score, with no warning.
 
