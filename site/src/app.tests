@@ -1,7 +1,9 @@
-import test_tabs { BrowserTab, css, open_blank_tab, open_tab, role, wait }
-import ./viewing {
-  color_from_side, color_in, her_cup, her_figures, move_to, pour_low, is_crema, is_foam, is_steel,
-  look, open_page, pass_time, pour_and_serve, replay_cup, to_pixels,
+import test_tabs { css, open_blank_tab, open_tab, role, wait }
+import ./helpers/pouring { move_to, pour_and_serve, pour_low }
+import ./helpers/storing { reopen }
+import ./helpers/viewing {
+  color_from_side, color_in, her_cup, her_figures, is_crema, is_foam, is_steel, look, open_page,
+  pass_time, replay_cup, to_pixels,
 }
 
 with test_tabs
@@ -247,8 +249,7 @@ test "her pour goes on the shelf, outlasts a reload, and replays as the same cup
   figures = tab.texts(css(".hers dd"))
   expect colors.any(is_foam) and colors.any(is_crema)
 
-  tab.reload()
-  pass_time(tab, 200ms)
+  reopen(tab)
   expect tab.color_at(css(".own canvas"), 15.0, 29.0).a > 150
   expect tab.color_at(css(".own canvas"), 29.0, 15.0).a == 0
 

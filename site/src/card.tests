@@ -1,39 +1,40 @@
 import ./lessons { Lesson }
-import ./made_up { pour }
+import ./helpers/made_up { pour }
 import ./old_pours { OldPour }
 import ./pour/hand { Grip, Hand }
 import ./pour/replay { Attempt, Recording }
-import ./ticket_pours { blob, hasty_heart, heart_to_the_right, heart_with, lopsided_heart }
+import ./helpers/sample_pours {
+  beside, blob, hasty_heart, heart_to_the_right, heart_with, lopsided_heart,
+}
 
-fn failed(hers: Measures, model: Measures = pour()) -> List<Check> {
-  card = Card { hers, model }
+fn failed_on(card: Card) -> List<Check> {
   checks = Check.all.filter(check => not card.passes(check))
   expect card.score() == 7 - checks.size and card.first_failed() == checks.first()
   checks
 }
 
-fn failed_beside(lesson: Lesson, hers: Recording) -> List<Check> {
-  failed(Measures.of(hers), Measures.of(lesson.recording()))
+fn failed(hers: Measures, model: Measures = pour()) -> List<Check> {
+  failed_on(Card { hers, model })
 }
 
 test "each lesson's own movements score 7 of 7" {
   lesson = each(Lesson.all)
-  expect failed_beside(lesson, lesson.recording()) == []
+  expect failed_on(beside(lesson, lesson.recording())) == []
 }
 
-test "beside Heart, the ticket's pours fail just the checks that it names" {
-  expect failed_beside(:heart, blob()) == [:stroke, :place, :balance]
-  expect failed_beside(:heart, heart_to_the_right()) == [:place]
-  expect failed_beside(:heart, hasty_heart()) == [:foam]
-  expect failed_beside(:heart, lopsided_heart()) == [:balance]
+test "beside Heart, a pour with one mistake fails just the checks that the mistake spoils" {
+  expect failed_on(beside(:heart, blob())) == [:stroke, :place, :balance]
+  expect failed_on(beside(:heart, heart_to_the_right())) == [:place]
+  expect failed_on(beside(:heart, hasty_heart())) == [:foam]
+  expect failed_on(beside(:heart, lopsided_heart())) == [:balance]
 }
 
 test "Heart's movements score 7 with 80 ml or more, 4 with 70 and 3 with 60" {
   set_time_limit(120s)
-  expect failed_beside(:heart, heart_with(100)) == []
-  expect failed_beside(:heart, heart_with(80)) == []
-  expect failed_beside(:heart, heart_with(70)) == [:stroke, :place, :balance]
-  expect failed_beside(:heart, heart_with(60)) == [:foam, :stroke, :place, :balance]
+  expect failed_on(beside(:heart, heart_with(100))) == []
+  expect failed_on(beside(:heart, heart_with(80))) == []
+  expect failed_on(beside(:heart, heart_with(70))) == [:stroke, :place, :balance]
+  expect failed_on(beside(:heart, heart_with(60))) == [:foam, :stroke, :place, :balance]
 }
 
 type Reach = Int where -12 <= it <= 12
@@ -75,7 +76,7 @@ test "what she does with an empty pitcher changes nothing that a check goes by" 
 }
 
 test "beside Tulip, a heart fails Rounds first" {
-  expect failed_beside(:tulip, Lesson.heart.recording())[0] == :rounds
+  expect failed_on(beside(:tulip, Lesson.heart.recording()))[0] == :rounds
 }
 
 test "against itself, an old pour fails only Spill, and only if it spilled" {

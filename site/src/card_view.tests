@@ -1,8 +1,6 @@
 import test_tabs { BrowserTab, becomes_true, css, role }
-import ./viewing {
-  her_cup, is_crema, look, move_to, to_pixels, open_page, pass_time, pour_heart, pour_low,
-  replay_cup, serve, stop_pouring,
-}
+import ./helpers/pouring { pour_heart, pour_low, pour_short_stroked_heart, serve, serving_time }
+import ./helpers/viewing { her_cup, is_crema, look, open_page, pass_time, replay_cup, to_pixels }
 
 with test_tabs
 
@@ -111,15 +109,7 @@ test "on a phone her cup is 180 px across, and its side view and the sentence ar
 test "a stroke of 20 mm is headed too short, which fits its tile on any screen" {
   set_time_limit(10m)
   tab = open_page()
-  pour_low(tab, 0.0, -0.18, 5s)
-  tab.pointer_up()
-  for y in [-0.18, -0.05, 0.07, 0.2, 0.32] {
-    move_to(tab, 0.0, y)
-    pass_time(tab, 140ms)
-  }
-
-  tab.key_down("shift")
-  pass_time(tab, 2200ms)
+  pour_short_stroked_heart(tab)
   expect failed(tab)[0] == "Stroke"
   expect tab.texts(css(".stroke .gap, .stroke .her-figure")) == ["too short", "You 20 mm ↓"]
   expect lead(tab)[1] == "Make your stroke longer, by carrying it further down."
@@ -148,7 +138,7 @@ test "on a phone, a swipe past the rim in 0.15 seconds is told to slow down" {
 
   tab.finger_up()
   tab.set_frame_rate(15)
-  pass_time(tab, 2200ms)
+  pass_time(tab, serving_time)
   expect lead(tab) == ["4 of 7", "Stroke more slowly, so that the milk can keep up."]
   expect tab.texts(css(".stroke .her-figure")) == ["You no stroke"]
 }
@@ -214,9 +204,7 @@ test "the same movements get the same card at either speed" {
   tab = open_page()
   cards = [1, 2].map(slowness => {
     pour_low(tab, 0.3, 0.0, 1s * slowness)
-    stop_pouring(tab)
-    pass_time(tab, 2200ms * slowness)
-    tab.key_up("shift")
+    serve(tab, slowness: slowness)
     tab.click("Slow")
     lead(tab) + failed(tab) + tab.texts(css(".rounds, .wiggle, .stroke"))
   })

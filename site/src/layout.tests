@@ -1,8 +1,8 @@
 // The page in windows of any size.
 import test_tabs { BoundingBox, BrowserTab, css, role }
-import ./viewing {
-  her_cup, her_figures, open_page, pass_time, pour_low, serve, store_heart, to_pixels,
-}
+import ./helpers/pouring { pour_low, serve }
+import ./helpers/storing { store_heart }
+import ./helpers/viewing { her_cup, her_figures, open_page, pass_time, to_pixels }
 
 with test_tabs
 

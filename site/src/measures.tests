@@ -1,6 +1,6 @@
 import ./lessons { Lesson }
 import ./old_pours { OldPour }
-import ./ticket_pours { hasty_heart, heart_to_the_right, lopsided_heart }
+import ./helpers/sample_pours { hasty_heart, heart_to_the_right, lopsided_heart }
 
 fn foam_of(recording: Recording) -> Foam { Measures.of(recording).foam else panic("no foam") }
 
@@ -8,7 +8,7 @@ fn stroke(x: Int, y: Int, to_x: Int, to_y: Int) -> Stroke {
   Stroke { from: Point { x, y }, to: Point { x: to_x, y: to_y } }
 }
 
-test "the foam has the amounts, the middle and the split that the ticket gives" {
+test "a heart has 68.9 ml of foam split evenly, and each mistake shows in its own measure" {
   heart = foam_of(Lesson.heart.recording())
   expect heart.specks / 15 == 689 and foam_of(hasty_heart()).specks / 15 == 329
   expect heart.middle.way_to(foam_of(heart_to_the_right()).middle).length_squared().isqrt() == 115

@@ -1,8 +1,9 @@
 // The Milk control, on the page.
 import test_tabs { BrowserTab, css, role }
-import ./viewing {
-  color_from_side, finish_heart, her_cup, her_figures, is_foam, look, open_page, pass_time,
-  pour_heart, pour_low, replay_figures, serve,
+import ./helpers/pouring { finish_heart, pour_heart, pour_low, serve }
+import ./helpers/storing { reopen }
+import ./helpers/viewing {
+  color_from_side, her_cup, her_figures, is_foam, look, open_page, pass_time, replay_figures,
 }
 
 with test_tabs
@@ -81,8 +82,7 @@ test "a heart from 100 ml counts, replays with its own milk, and is followed by 
   expect her_figures(tab).sum() == 1000 and her_figures(tab)[0] > 970
 
   serve(tab)
-  tab.reload()
-  pass_time(tab, 200ms)
+  reopen(tab)
   tab.click("Pour 1")
   pass_time(tab, 9s)
   expect replay_figures(tab) == figures and her_figures(tab) == [1800, 0, 0, 0]

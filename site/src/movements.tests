@@ -1,6 +1,6 @@
 import ./lessons { Lesson }
 import ./pour/hand { Grip }
-import ./ticket_pours { heart_with }
+import ./helpers/sample_pours { heart_with }
 
 fn still(grip: Grip, ticks: Int, x: Offset = 0, y: Offset = 0) -> List<Hand> {
   List.filled(ticks, Hand { x, y, grip })
@@ -18,7 +18,7 @@ fn stroke_mm(lesson: Lesson) -> Int? {
   Movements.of(lesson.recording()).stroke.map(line => line.way().length_squared().isqrt() / per_mm)
 }
 
-test "the lessons have the rounds, turns and strokes that the ticket gives" {
+test "the lessons' rounds, turns and strokes are all found" {
   made = Lesson.all.map(lesson => Movements.of(lesson.recording()))
   expect made.map(it => it.rounds()) == [1, 4, 1, 2]
   expect made[0].turns.is_empty() and made[2].turns.size == 18

@@ -1,5 +1,6 @@
 import shading { vec2 }
 import ./controls { Device, Key, Pointer }
+import ./helpers/pouring { Lever }
 import ./lessons { Lesson }
 
 const pressed = Hand { x: 200, y: 0, grip: :low }
@@ -123,8 +124,6 @@ test "after a first press that pours no milk, the pitcher still follows what she
   practice.set_milk(60)
   expect practice.cup().ledger == Ledger(60)
 }
-
-type Lever = pointer(Device) | space
 
 type Act =
   | presses(Lever)

@@ -1,17 +1,19 @@
 // Which presses start a cup, and which cups are scored, on the page.
 import test_tabs { BrowserTab, css }
-import ./viewing { her_figures, move_to, open_page, pass_time, pour_heart, pour_low, store_heart }
+import ./helpers/pouring { Lever, hold_shift_until_served, move_to, pour_heart, pour_low }
+import ./helpers/storing { store_heart }
+import ./helpers/viewing { her_figures, open_page, pass_time }
 
 with test_tabs
 
-type Lever = button | space
+const button = Lever.pointer(:mouse)
 
 fn hold(tab: BrowserTab, lever: Lever) {
-  if lever == :button { tab.pointer_down() } else { tab.key_down("space") }
+  if lever == button { tab.pointer_down() } else { tab.key_down("space") }
 }
 
 fn let_go(tab: BrowserTab, lever: Lever) {
-  if lever == :button { tab.pointer_up() } else { tab.key_up("space") }
+  if lever == button { tab.pointer_up() } else { tab.key_up("space") }
 }
 
 fn open_over_cup() -> BrowserTab {
@@ -23,15 +25,13 @@ fn open_over_cup() -> BrowserTab {
 
 test "letting go of Shift with the button or Space still down leaves a served cup alone" {
   set_time_limit(10m)
-  (tab, lever) = (open_over_cup(), each(Lever.all))
+  (tab, lever) = (open_over_cup(), each(button, Lever.space))
   hold(tab, lever)
   pass_time(tab, 5s)
-  tab.key_down("shift")
-  pass_time(tab, 2200ms)
+  hold_shift_until_served(tab)
   figures = her_figures(tab)
   expect tab.texts(css(".score")) == ["4 of 7"]
 
-  tab.key_up("shift")
   pass_time(tab, 1s)
   let_go(tab, lever)
   pass_time(tab, 2500ms)

@@ -1,15 +1,10 @@
 import shading { cos, sin, vec2 }
 import ./lessons { Lesson }
-import ./made_up { pour }
+import ./helpers/made_up { pour }
 import ./old_pours { OldPour }
-import ./pour/replay { Recording }
-import ./ticket_pours {
-  blob, emptied, hasty_heart, heart_to_the_right, heart_with, lopsided_heart, short_stroked_heart,
-  heart_and_a_press, mostly_high, swiped_heart, tulip_with,
-}
-
-fn beside(lesson: Lesson, hers: Recording) -> Card {
-  Card { hers: Measures.of(hers), model: Measures.of(lesson.recording()) }
+import ./helpers/sample_pours {
+  beside, blob, emptied, hasty_heart, heart_to_the_right, heart_with, lopsided_heart,
+  short_stroked_heart, heart_and_a_press, mostly_high, swiped_heart, tulip_with,
 }
 
 fn figures(judged: Card, check: Check) -> List<Text> {

@@ -1,9 +1,11 @@
 import test_tabs { BrowserTab, TestColor, css, role }
-import ./old_pours { OldPour, record }
-import ./viewing {
-  color_in, her_cup, her_figures, is_crema, is_foam, look, move_to, open_page, pass_time,
-  pour_and_serve, pour_low, replay_cup, replay_figures, serve, stop_pouring,
+import ./helpers/pouring { move_to, pour_and_serve, pour_low, serve, stop_pouring }
+import ./helpers/storing { reopen }
+import ./helpers/viewing {
+  color_in, her_cup, her_figures, is_crema, is_foam, look, open_page, pass_time, replay_cup,
+  replay_figures,
 }
+import ./old_pours { OldPour, record }
 
 with test_tabs
 
@@ -15,8 +17,7 @@ fn colors_across(tab: BrowserTab, cup: Str) -> List<TestColor> {
 
 // Reloads the page, and plays her first pour for this long.
 fn replay_on_next_visit(tab: BrowserTab, time: Duration) {
-  tab.reload()
-  pass_time(tab, 200ms)
+  reopen(tab)
   tab.click("Pour 1")
   pass_time(tab, time)
 }
@@ -65,8 +66,7 @@ test "pours that are already saved are listed newest first, and replay as they u
   tab.store_file("pours/a", record(10, OldPour.wiggle.saved_text()).bytes)
   tab.store_file("pours/b", record(2, OldPour.high_stroke.saved_text()).bytes)
   tab.store_file("pours/c", record(9, OldPour.spill.saved_text()).bytes)
-  tab.reload()
-  pass_time(tab, 200ms)
+  reopen(tab)
   expect tab.texts(css(".own")) == ["Pour 10", "Pour 9", "Pour 2"]
   expect tab.count(css(".shelf p")) == 0
   expect figures_of(tab, "Pour 10") == [1577, 21, 202, 0]
@@ -98,8 +98,7 @@ test "damaged pours are reported and not erased, and the rest of the shelf still
   tab = open_page()
   tab.store_file("pours/whole", whole.bytes)
   for index, text in damaged { tab.store_file("pours/{index}", text.bytes) }
-  tab.reload()
-  pass_time(tab, 200ms)
+  reopen(tab)
   expect tab.texts(css(".own")) == ["Pour 1"]
   expect tab.texts(css(".shelf p")) == ["8 saved pours can't be read."]
   expect figures_of(tab, "Pour 1") == [1621, 20, 90, 69]

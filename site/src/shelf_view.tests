@@ -1,9 +1,8 @@
 import test_tabs { BrowserTab, becomes_true, css, role }
+import ./helpers/pouring { finish_heart, pour_and_serve, pour_heart, pour_low, serve, stop_pouring }
+import ./helpers/storing { reopen, store_heart }
+import ./helpers/viewing { open_page, pass_time, replay_figures }
 import ./old_pours { OldPour, record }
-import ./viewing {
-  finish_heart, open_page, pass_time, pour_and_serve, pour_heart, pour_low, replay_figures, serve,
-  stop_pouring, store_heart,
-}
 
 with test_tabs
 
@@ -15,11 +14,6 @@ fn captions(tab: BrowserTab) -> List<Text> {
 fn last_ten(tab: BrowserTab) -> Text { tab.texts(css(".recent li")).join(" ") }
 
 fn is_learned(tab: BrowserTab) -> Bool { tab.count(css(".learned")) > 0 }
-
-fn reopen(tab: BrowserTab) {
-  tab.reload()
-  pass_time(tab, 200ms)
-}
 
 test "a pour counts for the lesson that it was served beside, whichever she picks afterward" {
   set_time_limit(10m)

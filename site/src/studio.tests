@@ -1,5 +1,6 @@
 import test_tabs { css }
-import ./viewing { open_page, pass_time, pour_low, stop_pouring }
+import ./helpers/pouring { pour_low, stop_pouring }
+import ./helpers/viewing { open_page, pass_time }
 
 with test_tabs
 

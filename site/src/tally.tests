@@ -1,4 +1,4 @@
-import ./ticket_pours { heart_with }
+import ./helpers/sample_pours { heart_with }
 
 // The figures for the pitcher, below, on top and spilled, once this many specks have landed.
 fn figures(below: Int, on_top: Int, spilled: Int, ml: ledger.Milk = 180) -> [Int; 4] {

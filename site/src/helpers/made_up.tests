@@ -1,6 +1,6 @@
 // Measures that are made up, so that a test can put one figure just where it wants it.
-import ./measures { Foam, Measures }
-import ./movements { Movements, Point, Stroke }
+import ../measures { Foam, Measures }
+import ../movements { Movements, Point, Stroke }
 
 pub const middle = Point { x: 0, y: 0 }
 

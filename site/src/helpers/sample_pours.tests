@@ -1,14 +1,20 @@
-// The pours that the tickets describe.
+// Pours that a learner might make, most of them Heart with one mistake, and the card that one gets.
 import shading { Vec2, vec2 }
-import ./controls { Controls, Pointer }
-import ./lessons { Lesson }
-import ./pour/hand { Grip, Hand, Offset }
-import ./pour/ledger { Milk }
-import ./pour/replay { Recording }
-import ./practice { Practice }
+import ../card { Card }
+import ../controls { Controls, Pointer }
+import ../lessons { Lesson }
+import ../measures { Measures }
+import ../pour/hand { Grip, Hand, Offset }
+import ../pour/ledger { Milk }
+import ../pour/replay { Recording }
+import ../practice { Practice }
 
 const round_ticks = 300
 const heart_ticks = 396
+
+pub fn beside(lesson: Lesson, hers: Recording) -> Card {
+  Card { hers: Measures.of(hers), model: Measures.of(lesson.recording()) }
+}
 
 fn heart_hands() -> List<Hand> { Lesson.heart.recording().hands }
 

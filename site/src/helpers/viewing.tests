@@ -1,6 +1,5 @@
-// Helpers for tests that open the page and look at its pictures.
+// Helpers for tests that open the page, let time pass, and read its pictures and figures.
 import test_tabs { BrowserTab, TestColor, css, open_blank_tab, role, wait }
-import ./old_pours { OldPour, record }
 
 pub const replay_cup = "The replayed cup"
 pub const her_cup = "Your cup"
@@ -44,61 +43,6 @@ pub fn color_from_side(tab: BrowserTab, cup: Str, x: F64, y: F64) -> TestColor {
   canvas = role(:img, "{cup} from the side")
   radius = tab.bounding_box(canvas).width / 2.8
   tab.color_at(canvas, (x + 1.4) * radius, (y + 2.2) * radius)
-}
-
-pub fn move_to(tab: BrowserTab, x: F64, y: F64) {
-  (left, top) = to_pixels(tab, her_cup, x, y)
-  tab.point_at(role(:img, her_cup), left, top)
-}
-
-pub fn pour_low(tab: BrowserTab, x: F64, y: F64, time: Duration) {
-  move_to(tab, x, y)
-  tab.pointer_down()
-  pass_time(tab, time)
-}
-
-pub fn stop_pouring(tab: BrowserTab) {
-  tab.key_down("shift")
-  tab.pointer_up()
-}
-
-pub fn serve(tab: BrowserTab) {
-  stop_pouring(tab)
-  pass_time(tab, 2200ms)
-  tab.key_up("shift")
-}
-
-pub fn pour_and_serve(tab: BrowserTab, x: F64) {
-  pour_low(tab, x, 0.0, 1s)
-  serve(tab)
-}
-
-// Makes Heart's movements this far to the right, and serves the cup.
-pub fn pour_heart(tab: BrowserTab, x: F64 = 0.0, hold: Duration = 5s) {
-  pour_low(tab, x, -0.18, hold)
-  finish_heart(tab, x)
-}
-
-pub fn finish_heart(tab: BrowserTab, x: F64 = 0.0) {
-  tab.pointer_up()
-  for y in [-0.24, -0.3, -0.36, -0.22, -0.07, 0.07, 0.22, 0.36, 0.51, 0.65, 0.8] {
-    move_to(tab, x, y)
-    pass_time(tab, 140ms)
-  }
-
-  tab.key_down("shift")
-  pass_time(tab, 2200ms)
-  tab.key_up("shift")
-}
-
-// Saves a pour for Heart as another tab would. The JSON is spelled out, as in old_pours.tests.
-pub fn store_heart(tab: BrowserTab, number: Int, score: Int, at: Int = 0, is_slow: Bool = false) {
-  grade = "\"grade\":\{\"lesson\":\"heart\",\"score\":{score}}"
-  serving = "\{\"serving\":\{\"at\":{at + number},\"is_slow\":{is_slow},{grade}},"
-  tab.store_file(
-    "pours/{number}",
-    (serving + record(number, OldPour.wiggle.saved_text())[1..]).bytes,
-  )
 }
 
 pub fn her_figures(tab: BrowserTab) -> List<Int> { figures_in(tab, ".hers") }
