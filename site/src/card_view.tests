@@ -1,10 +1,8 @@
 import test_tabs { BrowserTab, becomes_true, css, role }
 import ./helpers/pouring { pour_heart, pour_low, pour_short_stroked_heart, serve, serving_time }
-import ./helpers/viewing { her_cup, is_crema, look, open_page, pass_time, replay_cup, to_pixels }
+import ./helpers/viewing { her_cup, open_page, pass_time, to_pixels }
 
 with test_tabs
-
-const screens = [(1280, 720), (900, 640), (768, 1024), (390, 800), (360, 640), (800, 390)]
 
 fn lead(tab: BrowserTab) -> List<Text> { tab.texts(css(".score, .sentence")) }
 
@@ -51,72 +49,13 @@ test "the sentence stays during her next pour, and gives way to that cup's" {
     and not tab.is_visible("Last cup")
 }
 
-test "on any screen, the card neither moves a cup nor covers one, and its figures fit" {
-  set_time_limit(10m)
-  pictures = [replay_cup, her_cup].map(cup => role(:img, cup))
-  tab = open_page()
-  before = screens.map(((width, height)) => {
-    tab.resize(width, height)
-    pictures.map(picture => tab.bounding_box(picture))
-  })
-
-  // This has the longest figures for Place and Balance.
-  pour_low(tab, 0.45, 0.45, 1s)
-  serve(tab)
-  for k, (width, height) in screens {
-    tab.resize(width, height)
-    cups = pictures.map(picture => tab.bounding_box(picture))
-    box = tab.bounding_box(css(".trainer"))
-    expect cups == before[k]
-    expect cups.all(cup => box.y >= cup.y + cup.height or box.x >= cup.x + cup.width)
-    expect not tab.overflows_horizontally(css("html"))
-    for check in Check.all {
-      expect not tab.overflows_horizontally(css(".tile.{check.name}"))
-    }
-
-    sentence = tab.bounding_box(css(".sentence"))
-    expect box.y <= sentence.y and sentence.y + sentence.height <= F64(height)
-  }
-}
-
-test "on a phone her cup is 180 px across, and its side view and the sentence are in sight" {
-  set_time_limit(10m)
-  tab = open_page(is_touch_screen: each(true, false))
-  tab.resize(390, 800)
-  pour_low(tab, 0.0, -0.18, 500ms)
-  serve(tab)
-
-  // The coffee is measured in the picture, and has the rim just beyond it.
-  (cup, (x, y)) = (role(:img, her_cup), to_pixels(tab, her_cup, 0.0, 0.0))
-  look(tab)
-  for side in [-1.0, 1.0] {
-    expect is_crema(tab.color_at(cup, x + side * 76.0, y))
-    expect tab.color_at(cup, x + side * 95.0, y).b > 190
-  }
-
-  expect to_pixels(tab, her_cup, 1.0, 0.0).0 - x >= 90.0
-  expect tab.bounding_box(css(".hers .side-view")).width >= 100.0
-  for part in [".milk", ".replay .side-view", ".hers .side-view", ".hers .cup", ".sentence"] {
-    box = tab.bounding_box(css(part))
-    expect box.x >= 0.0 and box.x + box.width <= 390.0
-    expect box.y >= 0.0 and box.y + box.height <= 800.0
-  }
-
-  tab.click("Pour 1")
-  expect tab.texts(css(".replay h2")) == ["Pour 1"]
-}
-
-test "a stroke of 20 mm is headed too short, which fits its tile on any screen" {
+test "a stroke of 20 mm is headed too short, and she's told to carry it further" {
   set_time_limit(10m)
   tab = open_page()
   pour_short_stroked_heart(tab)
   expect failed(tab)[0] == "Stroke"
   expect tab.texts(css(".stroke .gap, .stroke .her-figure")) == ["too short", "You 20 mm ↓"]
   expect lead(tab)[1] == "Make your stroke longer, by carrying it further down."
-  for (width, height) in screens {
-    tab.resize(width, height)
-    expect not tab.overflows_horizontally(css(".tile.stroke"))
-  }
 }
 
 test "on a phone, a swipe past the rim in 0.15 seconds is told to slow down" {

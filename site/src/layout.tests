@@ -1,8 +1,11 @@
 // The page in windows of any size.
 import test_tabs { BoundingBox, BrowserTab, css, role }
-import ./helpers/pouring { pour_low, serve }
+import ./card { Check }
+import ./helpers/pouring { pour_low, pour_short_stroked_heart, serve }
 import ./helpers/storing { store_heart }
-import ./helpers/viewing { her_cup, her_figures, open_page, pass_time, to_pixels }
+import ./helpers/viewing {
+  her_cup, her_figures, is_crema, look, open_page, pass_time, replay_cup, to_pixels,
+}
 
 with test_tabs
 
@@ -120,4 +123,72 @@ test "in a small window, a finger beside her cup scrolls the page and pours noth
   }
 
   expect her_figures(tab) == [1800, 0, 0, 0]
+}
+
+const screens = [(1280, 720), (900, 640), (768, 1024), (390, 800), (360, 640), (800, 390)]
+
+test "on any screen, the card neither moves a cup nor covers one, and its figures fit" {
+  set_time_limit(10m)
+  pictures = [replay_cup, her_cup].map(cup => role(:img, cup))
+  tab = open_page()
+  before = screens.map(((width, height)) => {
+    tab.resize(width, height)
+    pictures.map(picture => tab.bounding_box(picture))
+  })
+
+  // This has the longest figures for Place and Balance.
+  pour_low(tab, 0.45, 0.45, 1s)
+  serve(tab)
+  for k, (width, height) in screens {
+    tab.resize(width, height)
+    cups = pictures.map(picture => tab.bounding_box(picture))
+    box = tab.bounding_box(css(".trainer"))
+    expect cups == before[k]
+    expect cups.all(cup => box.y >= cup.y + cup.height or box.x >= cup.x + cup.width)
+    expect not tab.overflows_horizontally(css("html"))
+    for check in Check.all {
+      expect not tab.overflows_horizontally(css(".tile.{check.name}"))
+    }
+
+    sentence = tab.bounding_box(css(".sentence"))
+    expect box.y <= sentence.y and sentence.y + sentence.height <= F64(height)
+  }
+}
+
+test "on a phone her cup is 180 px across, and its side view and the sentence are in sight" {
+  set_time_limit(10m)
+  tab = open_page(is_touch_screen: each(true, false))
+  tab.resize(390, 800)
+  pour_low(tab, 0.0, -0.18, 500ms)
+  serve(tab)
+
+  // The coffee is measured in the picture, and has the rim just beyond it.
+  (cup, (x, y)) = (role(:img, her_cup), to_pixels(tab, her_cup, 0.0, 0.0))
+  look(tab)
+  for side in [-1.0, 1.0] {
+    expect is_crema(tab.color_at(cup, x + side * 76.0, y))
+    expect tab.color_at(cup, x + side * 95.0, y).b > 190
+  }
+
+  expect to_pixels(tab, her_cup, 1.0, 0.0).0 - x >= 90.0
+  expect tab.bounding_box(css(".hers .side-view")).width >= 100.0
+  for part in [".milk", ".replay .side-view", ".hers .side-view", ".hers .cup", ".sentence"] {
+    box = tab.bounding_box(css(part))
+    expect box.x >= 0.0 and box.x + box.width <= 390.0
+    expect box.y >= 0.0 and box.y + box.height <= 800.0
+  }
+
+  tab.click("Pour 1")
+  expect tab.texts(css(".replay h2")) == ["Pour 1"]
+}
+
+test "a stroke that's headed too short fits its tile on any screen" {
+  set_time_limit(10m)
+  tab = open_page()
+  pour_short_stroked_heart(tab)
+  expect tab.texts(css(".stroke .gap")) == ["too short"]
+  for (width, height) in screens {
+    tab.resize(width, height)
+    expect not tab.overflows_horizontally(css(".tile.stroke"))
+  }
 }

@@ -177,3 +177,62 @@ test "if the browser has no room for a pour, she's told, and can still replay it
   expect tab.has_text(role(:alert), "couldn't be saved on this device")
   expect figures_of(tab, "Pour 1") == her_figures(tab)
 }
+
+test "her pour goes on the shelf, outlasts a reload, and replays as the same cup" {
+  set_time_limit(5m)
+  tab = open_page()
+  pour_and_serve(tab, -0.4)
+  look(tab)
+  row = List.filled_by(12, k => -0.8 + F64(k) * 0.07)
+  colors = row.map(x => color_in(tab, her_cup, x, 0.12))
+  figures = tab.texts(css(".hers dd"))
+  expect colors.any(is_foam) and colors.any(is_crema)
+
+  reopen(tab)
+  expect tab.color_at(css(".own canvas"), 15.0, 29.0).a > 150
+  expect tab.color_at(css(".own canvas"), 29.0, 15.0).a == 0
+
+  tab.click("Pour 1")
+  pour_and_serve(tab, 0.4)
+  look(tab)
+  expect tab.texts(css(".replay h2")) == ["Pour 1"]
+  expect tab.texts(css(".shelf button"))
+    == ["Heart", "Tulip", "Rosetta", "Swan", "Pour 2", "Pour 1"]
+  expect tab.texts(css(".replay dd")) == figures
+  expect row.map(x => color_in(tab, replay_cup, x, 0.12)) == colors
+  expect is_crema(color_in(tab, her_cup, -0.4, 0.12))
+  expect tab.texts(css(".likeness")) == ["0% like Pour 1."]
+
+  tab.click("Pour 2")
+  expect tab.texts(css(".likeness")) == ["100% like Pour 2."]
+}
+
+test "a pour can be thrown away, and brought back" {
+  set_time_limit(5m)
+  tab = open_page()
+  pour_and_serve(tab, 0.0)
+  tab.click("Pour 1")
+  tab.click("Throw away")
+  expect tab.count(css(".own")) == 0 and tab.texts(css(".replay h2")) == ["Heart"]
+
+  tab.click("Undo")
+  expect tab.texts(css(".own")) == ["Pour 1"]
+  expect tab.count(css(".shelf canvas")) == 5
+}
+
+test "a pour that's brought back doesn't share its title with one that she has poured since" {
+  set_time_limit(5m)
+  tab = open_page()
+  pour_and_serve(tab, 0.0)
+  tab.click("Pour 1")
+  tab.click("Throw away")
+  pour_and_serve(tab, 0.4)
+  tab.click("Undo")
+  expect tab.texts(css(".own")) == ["Pour 1 (2)", "Pour 1"]
+
+  tab.click("Pour 1 (2)")
+  expect tab.texts(css(".likeness")) == ["100% like Pour 1 (2)."]
+
+  tab.click("Throw away")
+  expect tab.is_visible("Pour 1 (2) is thrown away.")
+}
