@@ -1,5 +1,7 @@
 import test_tabs { BrowserTab, becomes_true, css, role }
-import ./helpers/pouring { pour_heart, pour_low, pour_short_stroked_heart, serve, serving_time }
+import ./helpers/pouring {
+  move_to, pour_heart, pour_low, pour_short_stroked_heart, serve, serving_time, stop_pouring,
+}
 import ./helpers/viewing { her_cup, open_page, pass_time, to_pixels }
 
 with test_tabs
@@ -79,6 +81,23 @@ test "on a phone, a swipe past the rim in 0.15 seconds is told to slow down" {
   tab.set_frame_rate(15)
   pass_time(tab, serving_time)
   expect lead(tab) == ["4 of 7", "Stroke more slowly, so that the milk can keep up."]
+  expect tab.texts(css(".stroke .her-figure")) == ["You no stroke"]
+}
+
+test "a quick stroke that's mimed with Shift held isn't told to slow down" {
+  set_time_limit(10m)
+  tab = open_page()
+  pour_low(tab, 0.0, -0.18, 5s)
+  stop_pouring(tab)
+  tab.set_frame_rate(60)
+  for frame in 1..=9 {
+    pass_time(tab, 1s / 60)
+    move_to(tab, 0.0, -0.18 + 1.275 * F64(frame) / 9.0)
+  }
+
+  tab.set_frame_rate(15)
+  pass_time(tab, serving_time)
+  expect lead(tab) == ["4 of 7", "Lift the spout and stroke down through the foam."]
   expect tab.texts(css(".stroke .her-figure")) == ["You no stroke"]
 }
 

@@ -52,6 +52,13 @@ test "the arrows move the pitcher, Space lowers it, and Shift holds the milk bac
   expect controls.next_hand() == Hand { x: 40, y: -20, grip: :upright }
 }
 
+test "an arrow that's held stops the pitcher 52 mm from the middle" {
+  var controls = Controls()
+  controls.set_key(:left, true, is_pouring: true)
+  for _ in 0..240 { _ = controls.next_hand() }
+  expect controls.next_hand() == Hand { x: -1300, y: 0, grip: :upright }
+}
+
 test "a key that repeats doesn't bring back a pitcher that the mouse took away" {
   var controls = Controls()
   controls.follow(mouse, :moves(vec2(0.5, 0)))

@@ -1,6 +1,6 @@
 // Pouring with the keys, on the page.
 import test_tabs { css }
-import ./helpers/pouring { pour_low }
+import ./helpers/pouring { pour_low, serving_time }
 import ./helpers/viewing {
   color_in, her_cup, her_figures, is_crema, is_foam, look, open_page, pass_time,
 }
@@ -114,4 +114,25 @@ test "Shift holds the milk back even if she pressed it in another window" {
   tab.key_up("shift")
   pass_time(tab, 400ms)
   expect her_figures(tab)[0] < 1800
+}
+
+test "an arrow that's held takes the pitcher as far as the saucer, and the milk spills there" {
+  set_time_limit(10m)
+  tab = open_page()
+  tab.focus(css(".hers .cup"))
+  tab.key_down("space")
+  pass_time(tab, 1s)
+  tab.key_down("left")
+  pass_time(tab, 4s)
+  look(tab)
+  expect tab.texts(css(".hers hgroup p")) == ["That's missing the cup!"]
+  expect is_foam(color_in(tab, her_cup, -1.3, 0.08))
+
+  for key in ["space", "left"] { tab.key_up(key) }
+  pass_time(tab, serving_time)
+
+  // This hand keeps time to a frame, which is 1 ml.
+  expect (her_figures(tab)[3] - 470).abs() <= 10
+  expect tab.texts(css(".score, .sentence"))
+    == ["2 of 7", "Keep the stream further right, inside the rim."]
 }

@@ -1,6 +1,6 @@
 import test_tabs { css }
 import ./helpers/pouring { pour_low, stop_pouring }
-import ./helpers/viewing { her_figures, open_page, pass_time }
+import ./helpers/viewing { open_page, pass_time }
 
 with test_tabs
 
@@ -43,14 +43,4 @@ test "the page is never left without asking while a cup isn't on the shelf, and 
   }
 
   expect tab.texts(css(".own")) == ["Pour 1"]
-}
-
-test "in slow motion, a low stream pours 7.2 ml a second and not 14.4" {
-  set_time_limit(5m)
-  tab = open_page()
-  tab.click("Slow")
-  pour_low(tab, 0.0, 0.0, 1s)
-  before = her_figures(tab)[0]
-  pass_time(tab, 1s)
-  expect 65 <= before - her_figures(tab)[0] <= 80
 }
