@@ -12,12 +12,13 @@ import ./shelf_view { RecentScores, Shelf }
 import ./studio
 import ./tally { Tally }
 
-// Only a cup that has been served goes on the shelf, and no cup is served anywhere else.
-claim never uses shelf.add except [studio.run_tick]
-claim never uses Practice.step except [studio.run_tick]
+// There's just one way to serve a cup. studio.run_tick calls Practice.step_with_controls, which
+// calls Practice.step. So every served cup spends her presses, and goes on the shelf.
+claim never uses Practice.step except [Practice.step_with_controls]
+claim never uses Practice.step_with_controls except [studio.run_tick]
 
-// Nor is one served without spending the presses that she's holding.
-claim never uses Practice.step except [Practice.follow]
+// Nothing else is added to the shelf.
+claim never uses shelf.add except [studio.run_tick]
 
 // Her cup counts for the pour that's being replayed, so only picking one changes which that is.
 claim never uses studio.cue except [studio.choose]

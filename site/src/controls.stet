@@ -26,34 +26,34 @@ pub data Pointer { id: Int, device: Device }
 
 pub type Gesture = moves(Vec2) | presses(Vec2) | lifts | leaves
 
-// A press is spent once a cup has been served, and no longer lowers the spout.
-type Contact = hovering | pressing | stroking | undecided(from: Vec2, ticks: Int) | spent
+// A press that lowers the spout, or may be about to. Serving a cup spends a press by forgetting it,
+// so whatever she's still holding has to go up and down again to make another.
+type Press = lowering | undecided(from: Vec2, ticks: Int)
 
-// `place` is none while nothing points at the counter. `pressed_by` is the pointer that's down.
+// `place` is none while nothing points at the counter. `pressed_by` and `keys` are what's down.
 // `is_on_arrows` is true if an arrow has been pressed since a pointer was last heard.
 pub type Controls {
   place: Vec2? = none,
-  contact: Contact = :hovering,
   pressed_by: Pointer? = none,
   keys: Set<Key> = Set(),
+  pointer_press: Press? = none,
+  space_press: Press? = none,
   is_on_arrows: Bool = false,
-  is_space_spent: Bool = false,
 }
-  claim (@pressed_by is none) == (@contact is :hovering)
+  // A press never outlasts the pointer or the key that made it.
+  claim if @pointer_press is not none { @pressed_by is not none }
+  claim if @space_press is some(press) { press is :lowering and @keys.has(:lower) }
 
 pub fn Controls.new() -> Controls { Controls {} }
 
 // Whether she's holding a press that she has made since her last cup was served.
 pub spec fn Controls.has_new_press(self) -> Bool {
-  @contact is :pressing | :undecided(_, _) or (@keys.has(:lower) and not @is_space_spent)
+  @pointer_press is not none or @space_press is not none
 }
 
-pub fn Controls.spend_presses(edit self) {
-  if @pressed_by is not none { @contact = :spent }
-  @is_space_spent = true
-}
+pub fn Controls.spend_presses(edit self) { (@pointer_press, @space_press) = (none, none) }
 
-pub fn Controls.follow(edit self, pointer: Pointer, gesture: Gesture) {
+pub fn Controls.set_pointer(edit self, pointer: Pointer, gesture: Gesture) {
   claim if @has_new_press() and not old @has_new_press() { gesture is :presses(_) }
 
   // While one pointer is down, no other can move the pitcher, lift it or put it down.
@@ -82,10 +82,10 @@ pub fn Controls.follow(edit self, pointer: Pointer, gesture: Gesture) {
     :moves(place) => @place = place
     :presses(place) => {
       (@place, @pressed_by) = (place, pointer)
-      @contact = if pointer.device == :mouse { :pressing } else { :undecided(place, 0) }
+      @pointer_press = if pointer.device == :mouse { :lowering } else { :undecided(place, 0) }
     }
-    :lifts if pointer.device == :mouse => (@contact, @pressed_by) = (:hovering, none)
-    :lifts | :leaves => (@place, @contact, @pressed_by) = (none, :hovering, none)
+    :lifts if pointer.device == :mouse => (@pressed_by, @pointer_press) = (none, none)
+    :lifts | :leaves => (@place, @pressed_by, @pointer_press) = (none, none, none)
   }
 }
 
@@ -94,17 +94,29 @@ fn Controls.listens_to(self, pointer: Pointer, gesture: Gesture) -> Bool {
   pointer.device != :finger or gesture is :presses(_)
 }
 
-pub fn Controls.set_key(edit self, key: Key, is_down: Bool, is_pouring: Bool) {
+pub fn Controls.set_key(
+  edit self,
+  key: Key,
+  is_down: Bool,
+  is_pouring: Bool,
+  is_repeat: Bool = false,
+) {
   claim if @has_new_press() and not old @has_new_press() { key == :lower and is_down }
 
   // A browser repeats a key that's held, and that's nothing that she did.
   claim if is_down and old @keys.has(key) { identical(self, old self) }
 
-  // Each time that Space goes down is a new press.
-  claim if key == :lower and is_down and not old @keys.has(key) { @has_new_press() }
+  // The page forgets the keys when she leaves the window. So between cups, a repeat of Space may
+  // be all that's left of a press that was spent.
+  spec is_spent = key == :lower and is_repeat and not is_pouring
+  claim if is_spent { identical(self, old self) }
+
+  // Each other time that Space goes down is a new press.
+  spec goes_down = is_down and not old @keys.has(key) and not is_spent
+  claim if key == :lower and goes_down { @has_new_press() }
 
   // The keys have no cursor to show where they are, so between cups they always start over the cup.
-  spec takes_hold = is_down and not old @keys.has(key) and key != :hold_back
+  spec takes_hold = goes_down and key != :hold_back
   claim if takes_hold and not is_pouring and (old @place is none or old @is_on_arrows) {
     @place is some(place) and place.length() < hand.pouring_radius
   }
@@ -114,13 +126,17 @@ pub fn Controls.set_key(edit self, key: Key, is_down: Bool, is_pouring: Bool) {
     identical(@place, old @place)
   }
 
-  if is_down == @keys.has(key) { return }
+  if is_down == @keys.has(key) or (key == :lower and is_repeat and not is_pouring) { return }
   if is_down { _ = @keys.add(key) } else { _ = @keys.swap_remove(key) }
+  if key == :lower {
+    @space_press = if is_down { :lowering } else { none }
+  }
+
   if not is_down or key == :hold_back { return }
 
   is_put_aside = @is_on_arrows and not is_pouring and not @is_over_cup()
   if @place is none or is_put_aside { @place = Vec2.zero() }
-  if key == :lower { @is_space_spent = false } else { @is_on_arrows = true }
+  if key != :lower { @is_on_arrows = true }
 }
 
 // The keys no longer reach her cup, so the pitcher is put down unless a pointer is holding it.
@@ -142,18 +158,19 @@ pub fn Controls.next_hand(edit self) -> Hand? {
   claim if result is some(held) {
     if @keys.has(:hold_back) {
       held.grip == :upright
-    } else if @contact is not :undecided(_, _) {
+    } else if @pointer_press is not some(:undecided(_, _)) {
       (held.grip == :low) == @has_new_press()
     }
   }
 
   place = @nudged(try @place)
   @place = place
-  if @contact is :undecided(from, ticks) {
-    @contact = if (place - from).length() > stroke_length {
-      :stroking
+  if @pointer_press is some(:undecided(from, ticks)) {
+    // A finger that strokes isn't pressing at all.
+    @pointer_press = if (place - from).length() > stroke_length {
+      none
     } else if ticks >= deciding_ticks {
-      :pressing
+      :lowering
     } else {
       :undecided(from, ticks + 1)
     }
@@ -173,7 +190,7 @@ fn Controls.held(self, key: Key) -> F32 {
 }
 
 fn Controls.grip(self, place: Vec2) -> Grip {
-  if @keys.has(:hold_back) or @contact is :undecided(_, _) { return :upright }
-  if @contact == :pressing or (@keys.has(:lower) and not @is_space_spent) { return :low }
+  if @keys.has(:hold_back) or @pointer_press is some(:undecided(_, _)) { return :upright }
+  if @pointer_press is some(:lowering) or @space_press is some(:lowering) { return :low }
   if place.length() < hand.pouring_radius { :high } else { :upright }
 }

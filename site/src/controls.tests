@@ -10,33 +10,33 @@ test "a mouse pours low while it's held, high over the cup, and not at all besid
   var controls = Controls()
   expect controls.next_hand() is none
 
-  controls.follow(mouse, :presses(vec2(0.1, -0.2)))
+  controls.set_pointer(mouse, :presses(vec2(0.1, -0.2)))
   expect controls.next_hand() == Hand { x: 100, y: -200, grip: :low }
 
-  controls.follow(mouse, :lifts)
+  controls.set_pointer(mouse, :lifts)
   expect grip_after(edit controls, 1) == :high
 
-  controls.follow(mouse, :moves(vec2(0, 0.95)))
+  controls.set_pointer(mouse, :moves(vec2(0, 0.95)))
   expect grip_after(edit controls, 1) == :upright
 
-  controls.follow(mouse, :leaves)
+  controls.set_pointer(mouse, :leaves)
   expect controls.next_hand() is none
 }
 
 test "a finger that rests pours low, even once it moves" {
   var controls = Controls()
-  controls.follow(finger, :presses(vec2(0, 0)))
+  controls.set_pointer(finger, :presses(vec2(0, 0)))
   expect grip_after(edit controls, 10) == :upright
   expect grip_after(edit controls, 1) == :low
 
-  controls.follow(finger, :moves(vec2(0.4, 0)))
+  controls.set_pointer(finger, :moves(vec2(0.4, 0)))
   expect grip_after(edit controls, 1) == :low
 }
 
 test "a finger that strokes at once pours high, even once it rests" {
   var controls = Controls()
-  controls.follow(finger, :presses(vec2(0, 0)))
-  controls.follow(finger, :moves(vec2(0, 0.1)))
+  controls.set_pointer(finger, :presses(vec2(0, 0)))
+  controls.set_pointer(finger, :moves(vec2(0, 0.1)))
   expect grip_after(edit controls, 60) == :high
 }
 
@@ -61,9 +61,19 @@ test "an arrow that's held stops the pitcher 52 mm from the middle" {
 
 test "a key that repeats doesn't bring back a pitcher that the mouse took away" {
   var controls = Controls()
-  controls.follow(mouse, :moves(vec2(0.5, 0)))
+  controls.set_pointer(mouse, :moves(vec2(0.5, 0)))
   controls.set_key(:lower, true, is_pouring: true)
-  controls.follow(mouse, :leaves)
+  controls.set_pointer(mouse, :leaves)
   controls.set_key(:lower, true, is_pouring: true)
   expect controls.next_hand() is none
+}
+
+test "a repeat of Space that the page has forgotten only lowers the spout during a pour" {
+  var controls = Controls()
+  controls.set_pointer(mouse, :moves(vec2(0, 0)))
+  controls.set_key(:lower, true, is_pouring: false, is_repeat: true)
+  expect grip_after(edit controls, 1) == :high
+
+  controls.set_key(:lower, true, is_pouring: true, is_repeat: true)
+  expect grip_after(edit controls, 1) == :low
 }

@@ -79,7 +79,7 @@ pub fn Practice.set_milk(edit self, milk: Milk) {
 }
 
 // A tick of whatever she's doing with the pointer and the keys.
-pub fn Practice.follow(edit self, edit input: Controls) -> Recording? {
+pub fn Practice.step_with_controls(edit self, edit input: Controls) -> Recording? {
   // Whatever she's holding as a cup is served, that cup stays until she presses anew.
   claim if result is not none { not input.has_new_press() }
   claim if not old input.has_new_press() { not input.has_new_press() }

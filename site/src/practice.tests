@@ -138,17 +138,17 @@ fn do(edit practice: Practice, edit input: Controls, act: Act, ticks: Int) {
   is_pouring = practice.is_pouring()
   match act {
     :presses(:pointer(device)) =>
-      input.follow(Pointer { id: Int(device), device }, :presses(vec2(0, 0)))
-    :lets_go(:pointer(device)) => input.follow(Pointer { id: Int(device), device }, :lifts)
+      input.set_pointer(Pointer { id: Int(device), device }, :presses(vec2(0, 0)))
+    :lets_go(:pointer(device)) => input.set_pointer(Pointer { id: Int(device), device }, :lifts)
     :presses(:space) => input.set_key(:lower, true, is_pouring)
     :lets_go(:space) => input.set_key(:lower, false, is_pouring)
     :points(is_over_cup) =>
-      input.follow(mouse, :moves(vec2(if is_over_cup { 0.2 } else { 1.2 }, 0)))
-    :leaves => input.follow(mouse, :leaves)
+      input.set_pointer(mouse, :moves(vec2(if is_over_cup { 0.2 } else { 1.2 }, 0)))
+    :leaves => input.set_pointer(mouse, :leaves)
     :shift(is_down) => input.set_key(:hold_back, is_down, is_pouring)
   }
 
-  for _ in 0..ticks { _ = practice.follow(edit input) }
+  for _ in 0..ticks { _ = practice.step_with_controls(edit input) }
 }
 
 test "whatever she's holding as a cup is served, only a new press starts another" (

@@ -193,7 +193,7 @@ fn run_tick(edit session: Practice) {
 
   session.set_milk(@milk)
   if not session.is_pouring() { @has_been_slow = @is_slow }
-  if session.follow(edit @input) is some(recording) {
+  if session.step_with_controls(edit @input) is some(recording) {
     serve(recording, Portrait(session.cup().surface), Measures(recording, session.cup()))
   }
 }
@@ -242,30 +242,27 @@ fn place_of(event: PointerEvent) -> Vec2 {
   camera.top_left + vec2(F32(event.x), F32(event.y)) / size * camera.size
 }
 
-fn follow(event: PointerEvent, gesture: Gesture) {
+fn set_pointer(event: PointerEvent, gesture: Gesture) {
   device: Device = if event.touch { :finger } else if event.pen { :pen } else { :mouse }
   note_shift(event.shift)
-  @input.follow(Pointer { id: event.id, device }, gesture)
+  @input.set_pointer(Pointer { id: event.id, device }, gesture)
 }
 
-pub fn point(event: PointerEvent) { follow(event, :moves(place_of(event))) }
+pub fn point(event: PointerEvent) { set_pointer(event, :moves(place_of(event))) }
 
 pub fn press(event: PointerEvent) {
-  if event.button == 0 { follow(event, :presses(place_of(event))) }
+  if event.button == 0 { set_pointer(event, :presses(place_of(event))) }
 }
 
-pub fn release(event: PointerEvent) { follow(event, :lifts) }
+pub fn release(event: PointerEvent) { set_pointer(event, :lifts) }
 
-pub fn leave(event: PointerEvent) { follow(event, :leaves) }
+pub fn leave(event: PointerEvent) { set_pointer(event, :leaves) }
 
 pub fn set_key(event: KeyEvent, is_down: Bool) {
   key = Key.all.first_where(known => known.browser_name == event.key) else return
   if is_down { event.prevent_default() }
   if key != :hold_back { note_shift(event.shift) }
-
-  // Space may have gone down before her cup was served, and been forgotten while she was away.
-  if key == :lower and event.repeat and not @is_pouring { return }
-  @input.set_key(key, is_down, @is_pouring)
+  @input.set_key(key, is_down, @is_pouring, is_repeat: event.repeat)
 }
 
 // Shift may have been pressed in another window, so each event is asked whether it's held.

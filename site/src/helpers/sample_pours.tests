@@ -82,18 +82,18 @@ pub fn swiped_heart(
   from: Vec2 = heart_spot,
 ) -> Recording {
   var practice = Practice(Recording { start: hand.resting, hands: [] }), input = Controls()
-  input.follow(finger, :presses(heart_spot))
-  for _ in 0..round + 10 { _ = practice.follow(edit input) }
-  input.follow(finger, :lifts)
-  for _ in 0..lifted { _ = practice.follow(edit input) }
-  input.follow(finger, :presses(from))
+  input.set_pointer(finger, :presses(heart_spot))
+  for _ in 0..round + 10 { _ = practice.step_with_controls(edit input) }
+  input.set_pointer(finger, :lifts)
+  for _ in 0..lifted { _ = practice.step_with_controls(edit input) }
+  input.set_pointer(finger, :presses(from))
   for tick in 0..=ticks {
-    input.follow(finger, :moves(from + way / 40 * F32(tick) / F32(ticks)))
-    _ = practice.follow(edit input)
+    input.set_pointer(finger, :moves(from + way / 40 * F32(tick) / F32(ticks)))
+    _ = practice.step_with_controls(edit input)
   }
 
-  input.follow(finger, :lifts)
+  input.set_pointer(finger, :lifts)
   loop {
-    if practice.follow(edit input) is some(recording) { return recording }
+    if practice.step_with_controls(edit input) is some(recording) { return recording }
   }
 }
