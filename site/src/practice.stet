@@ -10,54 +10,42 @@ import ./tally { Tally }
 // A pour is over once no milk has fallen for this long. A shorter pause is part of the pour.
 const patience_ticks = 110
 
-// Between attempts, her last cup stays on the counter.
-type Stage = waiting(Cup) | pouring(Attempt)
-
-fn Stage.cup(self) -> read Cup {
-  match self {
-    :waiting(served) => served
-    :pouring(attempt) => attempt.cup
-  }
-}
-
-// `milk` is what her next cup will start with. `last_served` is the recording that `step` last
-// returned, and is only kept in proofs. `last_cup` is the cup that it made.
+// `standing` is the cup that's on the counter between attempts. It's the last that was served, and
+// `served` is its recording, or else it's a fresh one. An attempt only hides it, until that's
+// served in turn. `milk` is what her next attempt will start with. `dry_ticks` counts the ticks
+// since milk was last in the air or she last pressed.
 pub type Practice {
-  stage: Stage,
+  standing: Cup,
+  served: Recording? = none,
+  attempt: Attempt? = none,
   pub readonly replay: Replay,
   pub readonly milk: Milk = most_milk,
   dry_ticks: Int = 0,
-  last_served: ProofOnly<Recording?> = proof_only(none),
-  last_cup: Cup? = none,
 }
   // However long a served cup has stood on the counter, it's the one that its recording makes.
-  claim if @stage is :waiting(served) and @last_served is some(recording) {
-    served.has_same_milk(cup_after(recording.milk, recording.start, recording.hands))
+  claim if @served is some(recording) {
+    @standing.has_same_milk(cup_after(recording.milk, recording.start, recording.hands))
   }
-  claim if @stage is :waiting(served) { served.is_at_rest() }
+  claim @standing.is_at_rest()
   // Her cup settles while she waits for it, so it's at rest by the time that it's served.
-  claim if @stage is :pouring(attempt) and @dry_ticks > 0 {
+  claim if @attempt is some(attempt) and @dry_ticks > 0 {
     attempt.cup.has_no_stream()
       and attempt.cup.surface.restless_ticks <= max(settling_ticks + 1 - @dry_ticks, 0)
   }
   claim @dry_ticks >= 0
   // Until her first cup, the pitcher on the counter has all of the milk that she has chosen.
-  claim if @last_served is none and @stage is :waiting(fresh) {
-    fresh.ledger.in_pitcher == @milk * 150
-  }
-  claim (@last_cup is none) == (@last_served is none)
-  claim if @last_cup is some(kept) and @last_served is some(recording) {
-    kept.is_at_rest()
-      and kept.has_same_milk(cup_after(recording.milk, recording.start, recording.hands))
-  }
+  claim if @served is none { @standing.ledger.in_pitcher == @milk * 150 }
 
 pub fn Practice.new(beside: Recording) -> Practice {
-  Practice { stage: :waiting(Cup(hand.resting.place())), replay: Replay(beside) }
+  Practice { standing: Cup(hand.resting.place()), replay: Replay(beside) }
 }
 
-pub fn Practice.cup(self) -> read Cup { @stage.cup() }
+// The cup that she sees.
+pub fn Practice.cup(self) -> read Cup {
+  if @attempt is some(attempt) { attempt.cup } else { @standing }
+}
 
-pub fn Practice.is_pouring(self) -> Bool { @stage is :pouring(_) }
+pub fn Practice.is_pouring(self) -> Bool { @attempt is not none }
 
 pub fn Practice.play(edit self, recording: Recording) {
   claim @replay.recording == recording and @replay.tick == 0
@@ -68,14 +56,15 @@ pub fn Practice.play(edit self, recording: Recording) {
 
 pub fn Practice.set_milk(edit self, milk: Milk) {
   claim @milk == milk
-  claim identical(self, Practice { ..old self, milk, stage: @stage })
+  claim identical(self, Practice { ..old self, milk, standing: @standing })
 
   // No milk is added to, or taken from, a cup that she's pouring or has served.
-  claim if old @is_pouring() or old @last_served is not none { identical(@stage, old @stage) }
+  claim if old @is_pouring() or old @served is not none { identical(@cup(), old @cup()) }
+  claim if old @served is not none { identical(@standing, old @standing) }
 
   if milk == @milk { return }
   @milk = milk
-  if @last_cup is none and @stage is :waiting(fresh) { @stage = :waiting(fresh.refilled(milk)) }
+  if @served is none { @standing = @standing.refilled(milk) }
 }
 
 // A tick of whatever she's doing with the pointer and the keys.
@@ -87,9 +76,9 @@ pub fn Practice.step_with_controls(edit self, edit input: Controls) -> Recording
     not @is_pouring() and @cup().has_same_milk(old @cup())
   }
 
-  served = @step(input.next_hand())
-  if served is not none { input.spend_presses() }
-  served
+  recording = @step(input.next_hand())
+  if recording is not none { input.spend_presses() }
+  recording
 }
 
 // Moves both cups on by a tick. If that serves her cup, this returns its recording.
@@ -105,7 +94,7 @@ pub fn Practice.step(edit self, held: Hand?) -> Recording? {
   // She's never scored for a cup whose figures show no milk.
   claim if result is not none { shows_milk(@cup().ledger) }
 
-  claim @last_served == if result is none { old @last_served } else { result }
+  claim @served == if result is none { old @served } else { result }
 
   // Only a press over the cup starts an attempt. Until then, her last cup stays as it is.
   spec is_pressing = held is some(hers) and hers.grip == :low
@@ -155,7 +144,13 @@ pub fn Practice.step(edit self, held: Hand?) -> Recording? {
 
   @replay.step()
   @step_her_cup(now)
-  if @dry_ticks >= patience_ticks { @serve() } else { none }
+  if @dry_ticks < patience_ticks { return none }
+
+  // Even the briefest click lets a few specks go, so it's the figures that say if she has poured.
+  ended = try @attempt.take()
+  if Tally.of(ended.cup.ledger).has_poured_milk() { return @serve(ended) }
+  @drop(ended)
+  none
 }
 
 // The figures under a cup are rounded down to a tenth of a milliliter, which is 15 specks.
@@ -169,7 +164,14 @@ spec fn is_dropped(was: Practice, now: Practice) -> Bool {
 }
 
 fn Practice.step_her_cup(edit self, now: Hand) {
-  claim identical(self, Practice { ..old self, stage: @stage, dry_ticks: @dry_ticks })
+  claim identical(self, Practice {
+    ..old self,
+    standing: @standing,
+    attempt: @attempt,
+    dry_ticks: @dry_ticks,
+  })
+
+  claim @standing.has_same_milk(old @standing)
   claim @is_pouring() == old @is_pouring()
   claim if @is_pouring() {
     identical(@cup(), stepped(old @cup(), now))
@@ -183,41 +185,36 @@ fn Practice.step_her_cup(edit self, now: Hand) {
 
   claim if now.grip == :low { @dry_ticks == 0 }
 
-  match edit @stage {
-    :waiting(served) => served.step(Hand { ..now, grip: :upright })
-    :pouring(attempt) => attempt.step(now)
+  if edit @attempt is some(attempt) {
+    attempt.step(now)
+  } else {
+    @standing.step(Hand { ..now, grip: :upright })
   }
 
   // Even an empty pitcher has to be let go before the cup is served.
-  is_dry = @stage.cup().falling.is_empty() and now.grip != :low
-  @dry_ticks = if is_dry { @dry_ticks + 1 } else { 0 }
+  is_falling = @attempt is some(attempt) and not attempt.cup.falling.is_empty()
+  @dry_ticks = if is_falling or now.grip == :low { 0 } else { @dry_ticks + 1 }
 }
 
 // The replay starts over with her, so that she can keep time with it.
 fn Practice.begin(edit self, start: Hand) {
-  @stage = :pouring(Attempt(start, @milk))
+  @attempt = Attempt(start, @milk)
   @replay = Replay(@replay.recording)
   @dry_ticks = 0
 }
 
-// If no milk was poured, the counter goes back to what it had before she pressed.
-fn Practice.serve(edit self) -> Recording? {
-  proved require @dry_ticks > settling_ticks
+fn Practice.serve(edit self, take ended: Attempt) -> Recording {
+  proved require ended.cup.is_at_rest()
 
-  :pouring(attempt) = @stage else return none
+  (@standing, @served) = (ended.cup, ended.recording)
+  ended.recording
+}
 
-  // Even the briefest click lets a few specks go, so it's the figures that say if she has poured.
-  if Tally.of(attempt.cup.ledger).in_pitcher == attempt.cup.ledger.milk * 10 {
-    earlier = @last_cup else Cup(hand.resting.place(), @milk)
-    @stage = :waiting(earlier.under(attempt.cup.pitcher))
-    return none
-  }
+// The counter goes back to the cup that it had, under the pitcher as she left it.
+fn Practice.drop(edit self, ended: Attempt) {
+  proved require ended.cup.pitcher.flow == 0
 
-  recording = copy attempt.recording
-  @last_cup = attempt.cup
-  @stage = :waiting(attempt.cup)
-  @last_served = proof_only(some(recording))
-  recording
+  @standing = @standing.under(ended.cup.pitcher)
 }
 
 // Once she has left the cup, the pitcher is put down where it doesn't hide her work. Its stream has
@@ -226,14 +223,14 @@ fn Practice.serve(edit self) -> Recording? {
 fn Practice.steer(self, held: Hand?) -> Hand {
   now = held else Hand.at(@cup().pitcher.aim, :upright)
   has_left = held is none or (now.grip == :upright and now.place().length() >= hand.pouring_radius)
-  was_high = @stage is :pouring(attempt) and attempt.recording.hands.last()?.grip == :high
+  was_high = @attempt is some(attempt) and attempt.recording.hands.last()?.grip == :high
   if has_left and @dry_ticks > 15 and not was_high { hand.resting } else { now }
 }
 
 // Played to its end, a served recording shows the cup that she was left with, whatever she pours
 // beside it.
 pub proof fn a_served_cup_replays_the_same(hers: Practice, later: Practice) {
-  require not hers.is_pouring() and hers.last_served == some(later.replay.recording)
+  require not hers.is_pouring() and hers.served == some(later.replay.recording)
   require later.replay.is_over()
   claim later.replay.cup.has_same_milk(hers.cup())
 }

@@ -36,6 +36,9 @@ pub fn Tally.of(ledger: Ledger) -> Tally {
   Tally { in_pitcher: outside_cup - spilled, below, on_top, spilled }
 }
 
+// Whether any figure but the pitcher's shows more than 0.0.
+pub fn Tally.has_poured_milk(self) -> Bool { @below > 0 or @on_top > 0 or @spilled > 0 }
+
 spec fn is_near(tenths: Int, specks: Int) -> Bool {
   tenths >= 0 and -45 < tenths * 15 - specks < 45
 }
