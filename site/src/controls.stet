@@ -1,6 +1,6 @@
 // Turns the pointer and the keys into a hand for each tick.
 import shading { Vec2, clamp, vec2 }
-import ./pour/hand { Grip, Hand }
+import ./pour/hand { Grip, Hand, is_in_pouring_circle }
 
 // A finger can't hover, so it has this long to show whether it's pressing or stroking.
 const deciding_ticks = 10
@@ -115,7 +115,8 @@ pub fn Controls.set_key(
   spec goes_down = is_down and not old @keys.has(key) and not is_spent
   claim if key == :lower and goes_down { @has_new_press() }
 
-  // The keys have no cursor to show where they are, so between cups they always start over the cup.
+  // The keys have no cursor to show where they are, so between cups they always start where a
+  // raised pitcher would pour.
   spec takes_hold = goes_down and key != :hold_back
   claim if takes_hold and not is_pouring and (old @place is none or old @is_on_arrows) {
     @place is some(place) and place.length() < hand.pouring_radius
@@ -134,7 +135,8 @@ pub fn Controls.set_key(
 
   if not is_down or key == :hold_back { return }
 
-  is_put_aside = @is_on_arrows and not is_pouring and not @is_over_cup()
+  is_put_aside =
+    @is_on_arrows and not is_pouring and @place is some(place) and not is_in_pouring_circle(place)
   if @place is none or is_put_aside { @place = Vec2.zero() }
   if key != :lower { @is_on_arrows = true }
 }
@@ -144,10 +146,6 @@ pub fn Controls.lose_focus(edit self) {
   claim @has_new_press() == old @has_new_press()
 
   if @pressed_by is none { @place = none }
-}
-
-fn Controls.is_over_cup(self) -> Bool {
-  @place is some(place) and place.length() < hand.pouring_radius
 }
 
 // Call this once a tick. It's none if she isn't holding the pitcher.
@@ -192,5 +190,5 @@ fn Controls.held(self, key: Key) -> F32 {
 fn Controls.grip(self, place: Vec2) -> Grip {
   if @keys.has(:hold_back) or @pointer_press is some(:undecided(_, _)) { return :upright }
   if @pointer_press is some(:lowering) or @space_press is some(:lowering) { return :low }
-  if place.length() < hand.pouring_radius { :high } else { :upright }
+  if is_in_pouring_circle(place) { :high } else { :upright }
 }

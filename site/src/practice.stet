@@ -1,10 +1,11 @@
 // The two cups on the counter: hers, and the replay that's beside it.
 import ./controls { Controls }
 import ./pour/cup { Cup }
-import ./pour/hand { Hand }
+import ./pour/hand { Hand, is_over_cup }
 import ./pour/ledger { Ledger, Milk, most_milk }
 import ./pour/replay { Attempt, Recording, Replay, cup_after, stepped }
 import ./pour/surface { settling_ticks }
+import ./stand_in { hand_to_record }
 import ./tally { Tally }
 
 // A pour is over once no milk has fallen for this long. A shorter pause is part of the pour.
@@ -139,8 +140,9 @@ pub fn Practice.step(edit self, held: Hand?) -> Recording? {
   claim @replay.recording == old @replay.recording
   claim @replay.tick == min(tick, @replay.recording.hands.size)
 
-  now = @steer(held)
-  if not @is_pouring() and now.grip == :low and now.place().length() < 1 { @begin(now) }
+  previous = if @attempt is some(attempt) { attempt.recording.hands.last() } else { none }
+  now = hand_to_record(held, @cup().pitcher, previous, @dry_ticks)
+  if not @is_pouring() and now.grip == :low and is_over_cup(now.place()) { @begin(now) }
 
   @replay.step()
   @step_her_cup(now)
@@ -215,16 +217,6 @@ fn Practice.drop(edit self, ended: Attempt) {
   proved require ended.cup.pitcher.flow == 0
 
   @standing = @standing.under(ended.cup.pitcher)
-}
-
-// Once she has left the cup, the pitcher is put down where it doesn't hide her work. Its stream has
-// to stop first, or it would trail milk. The tick at which a stroke leaves is recorded as it was,
-// since the card goes by that.
-fn Practice.steer(self, held: Hand?) -> Hand {
-  now = held else Hand.at(@cup().pitcher.aim, :upright)
-  has_left = held is none or (now.grip == :upright and now.place().length() >= hand.pouring_radius)
-  was_high = @attempt is some(attempt) and attempt.recording.hands.last()?.grip == :high
-  if has_left and @dry_ticks > 15 and not was_high { hand.resting } else { now }
 }
 
 // Played to its end, a served recording shows the cup that she was left with, whatever she pours

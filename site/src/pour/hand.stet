@@ -18,11 +18,17 @@ pub type Offset = Int where -reach <= it <= reach
 pub data Hand { x: Offset, y: Offset, grip: Grip }
 pub Hand is Json
 
-// A pitcher that isn't held down is tipped back as it nears the rim, so leaving ends the pour.
+// A raised pitcher only pours in a circle that ends 4 mm inside the rim, so that leaving the cup
+// stops the milk before it can spill.
 pub const pouring_radius: F32 = 0.9
 
 // Where the pitcher waits when nobody is holding it over the cup.
 pub const resting = Hand { x: 1230, y: 60, grip: :upright }
+
+pub fn is_in_pouring_circle(place: Vec2) -> Bool { place.length() < pouring_radius }
+
+// The cup reaches all the way to its rim.
+pub fn is_over_cup(place: Vec2) -> Bool { place.length() < 1 }
 
 pub fn Hand.at(place: Vec2, grip: Grip) -> Hand {
   Hand { x: to_offset(place.x), y: to_offset(place.y), grip }
