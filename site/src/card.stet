@@ -93,13 +93,14 @@ pub fn Card.needs_more_milk(self) -> Bool {
 
 // Whether the first thing to change is that her hand outran the milk.
 pub fn Card.needs_slower_stroke(self) -> Bool {
-  spec would_pass =
-    @hers.path is some(got) and @model.movements.stroke is some(wanted) and is_like(got, wanted)
+  spec would_pass = @hers.movements.path is some(got)
+    and @model.movements.stroke is some(wanted)
+    and is_like(got, wanted)
   claim result == (@first_failed() == :stroke and not @hers.ran_dry and would_pass)
 
   @first_failed() == :stroke
     and not @hers.ran_dry
-    and @hers.path is some(path)
+    and @hers.movements.path is some(path)
     and @model.movements.stroke is some(model)
     and is_as_good(path, model)
 }

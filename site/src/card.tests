@@ -1,5 +1,6 @@
 import ./lessons { Lesson }
-import ./helpers/made_up { pour }
+import ./helpers/made_up { pour, without_path }
+import ./movements { ticks_of, until_last_milk }
 import ./old_pours { OldPour }
 import ./pour/hand { Grip, Hand }
 import ./pour/replay { Attempt, Recording }
@@ -68,8 +69,8 @@ test "what she does with an empty pitcher changes nothing that a check goes by" 
   judged = [[], mimed].map(later => {
     var attempt = copy poured
     for held in later + List.filled(80, hand.resting) { attempt.step(held) }
-    expect attempt.recording.until_last_milk() == poured.recording
-    Measures { ..Measures(attempt.recording, attempt.cup), path: none }
+    expect until_last_milk(ticks_of(attempt.recording)).map(it => it.held) == poured.recording.hands
+    without_path(Measures(attempt.recording, attempt.cup))
   })
 
   expect judged[0].ran_dry and judged[0] == judged[1]

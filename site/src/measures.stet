@@ -1,6 +1,6 @@
 // All that a card needs to know about one finished pour. It only reads the cup.
 import shading { Vec2, vec2 }
-import ./movements { Movements, Point, Stroke, Way, path_in }
+import ./movements { Movements, Point, Stroke, Way }
 import ./pour/cup { Cup }
 import ./pour/ledger { Milk, Specks }
 import ./pour/replay { Recording, cup_after }
@@ -9,11 +9,9 @@ import ./pour/replay { Recording, cup_after }
 pub data Foam { specks: Specks, middle: Point, on_left: Specks }
   where 0 < specks and on_left <= specks
 
-// `widest_puddle` and `is_full` tell why milk was spilled, and `path` why a stroke fell short.
-// `milk` is what the pitcher started with.
+// `widest_puddle` and `is_full` tell why milk was spilled. `milk` is what the pitcher started with.
 pub data Measures {
   movements: Movements,
-  path: Stroke?,
   foam: Foam?,
   spilled: Specks,
   widest_puddle: Point?,
@@ -34,7 +32,6 @@ pub fn Measures.new(recording: Recording, cup: Cup) -> Measures {
   made = Movements.of(recording)
   Measures {
     movements: made,
-    path: path_in(recording),
     foam: foam_at(cup.surface.foam.map(white => white.at() * cup.surface_radius()), made.stroke),
     spilled: cup.ledger.spilled,
     widest_puddle: cup.puddles.max_by(puddle => puddle.specks).map(puddle => Point.near(puddle.at)),

@@ -2,9 +2,11 @@
 //
 // Lengths are in a Hand's whole thousandths of the cup's radius, so a limit can be met exactly.
 import shading { Vec2 }
-import ./pour/hand { Hand, Offset, ticks_per_second }
+import ./pour/hand { Hand, Offset, is_in_pouring_circle, ticks_per_second }
+import ./pour/ledger { specks_per_ml }
 import ./pour/pitcher { Pitcher }
 import ./pour/replay { Recording }
+import ./stand_in { is_stand_in }
 
 // The cup is 80 mm across.
 pub const per_mm = 25
@@ -20,8 +22,14 @@ pub data Way { x: Int, y: Int }
 
 pub data Stroke { from: Point, to: Point } where from != to
 
-// A hold has the hand's place at each of its ticks.
-pub data Movements { low_holds: List<List<Point>>, turns: List<Point>, stroke: Stroke? }
+// A hold has the hand's place at each of its ticks. `path` is the stroke that her raised hand would
+// have made, had milk fallen all along it.
+pub data Movements {
+  low_holds: List<List<Point>>,
+  turns: List<Point>,
+  stroke: Stroke?,
+  path: Stroke?,
+}
 
 pub fn Point.near(place: Vec2) -> Point { point_of(Hand.at(place, :upright)) }
 
@@ -39,21 +47,60 @@ pub fn Way.length_squared(self) -> Int { @dot(self) }
 
 pub fn Stroke.way(self) -> Way { @from.way_to(@to) }
 
-// Nothing that she does after the last milk has left the spout counts.
+// Nothing that she does after the last milk has left the spout counts, except toward the path.
 pub fn Movements.of(recording: Recording) -> Movements {
-  pouring = recording.until_last_milk()
-  low_holds = low_holds_in(pouring.hands)
-  Movements { low_holds, turns: low_holds.flat_map(turns_in), stroke: stroke_in(pouring) }
+  ticks = ticks_of(recording)
+  pouring = until_last_milk(ticks)
+  low_holds = low_holds_in(pouring)
+  Movements {
+    low_holds,
+    turns: low_holds.flat_map(turns_in),
+    stroke: stroke_in(pouring),
+    path: path_in(ticks),
+  }
 }
 
 pub fn Movements.rounds(self) -> Int { @low_holds.count(hold => hold.size >= shortest_round) }
 
-fn low_holds_in(hands: [Hand]) -> List<List<Point>> {
+// ## What the pitcher did at each tick
+
+// A tipped pitcher isn't flowing until it has caught up with her hand. One that's flowing pours
+// milk, unless it's empty.
+pub data Tick { held: Hand, is_away: Bool, is_flowing: Bool, pours_milk: Bool }
+
+// This only follows the pitcher, which is far quicker than pouring the cup.
+pub fn ticks_of(recording: Recording) -> List<Tick> {
+  var jug = Pitcher { aim: recording.start.place() }, unpoured = recording.milk * specks_per_ml
+  var ticks = List<Tick>()
+  for held in recording.hands {
+    is_away = is_stand_in(held, jug)
+    jug.follow(held)
+    poured = min(jug.flow, unpoured)
+    unpoured -= poured
+    ticks.push(Tick { held, is_away, is_flowing: jug.flow > 0, pours_milk: poured > 0 })
+  }
+
+  ticks
+}
+
+pub fn until_last_milk(ticks: [Tick]) -> [Tick] {
+  last = ticks.find_last_where(tick => tick.pours_milk) else return ticks[..0]
+  ticks[..last + 1]
+}
+
+fn after_last(ticks: [Tick], is_wanted: fn(Tick) -> Bool) -> [Tick] {
+  last = ticks.find_last_where(is_wanted) else return ticks
+  ticks[last + 1..]
+}
+
+// ## Low holds and turns
+
+fn low_holds_in(ticks: [Tick]) -> List<List<Point>> {
   var holds = List<List<Point>>(), was_low = false
-  for held in hands {
-    is_low = held.grip == :low
+  for tick in ticks {
+    is_low = tick.held.grip == :low
     if is_low and not was_low { holds.push([]) }
-    if is_low { holds[holds.size - 1].push(point_of(held)) }
+    if is_low { holds[holds.size - 1].push(point_of(tick.held)) }
     was_low = is_low
   }
 
@@ -82,54 +129,47 @@ fn turns_in(hold: [Point]) -> List<Point> {
   turns
 }
 
-// A pitcher whose stream is still waiting to start pours nothing however it's held. So this follows
-// the pitcher too.
-fn stroke_in(recording: Recording) -> Stroke? {
-  var jug = Pitcher { aim: recording.start.place() }
-  var first: Point? = none, last: Point? = none
-  for held in recording.hands {
-    jug.follow(held)
-    if held.grip == :low { first = none }
-    if held.grip == :high and jug.flow > 0 {
-      (first, last) = (first else point_of(held), point_of(held))
-    }
-  }
+// ## The stroke, and the path of her raised hand
 
-  stroke_between(try first, try last)
+fn stroke_in(ticks: [Tick]) -> Stroke? {
+  pouring_high = after_last(ticks, tick => tick.held.grip == :low)
+    .filter(tick => tick.held.grip == :high and tick.pours_milk)
+  stroke_between(
+    point_of((try pouring_high.first()).held),
+    point_of((try pouring_high.last()).held),
+  )
 }
 
-// The stroke that her raised hand would have made, had milk fallen all along its path over the cup.
-// A quick hand goes a long way in a tick, so the ticks on either side of the high ones count too.
-pub fn path_in(recording: Recording) -> Stroke? {
-  var jug = Pitcher { aim: recording.start.place() }, previous: Hand? = none
-  var first: Point? = none, last: Point? = none
-  for held in recording.hands {
-    // While she's away, the recording has the pitcher's place and not her hand's.
-    is_away = held == hand.resting or held == Hand.at(jug.aim, :upright)
-    jug.follow(held)
-    match held.grip {
-      :low => if jug.flow > 0 { first = none }
-      :high => (first, last) = (first else edge_toward(held, previous else held), point_of(held))
-      :upright => if previous is some(inside)
-          and inside.grip == :high
-          and not is_away
-          and not is_within_rim(held.place()) {
-        last = edge_toward(inside, held)
-      }
-    }
+// A quick hand goes a long way in a tick. So the path reaches back toward where her hand was just
+// before it was first high, and on toward where it left the pouring circle.
+fn path_in(ticks: [Tick]) -> Stroke? {
+  raised = after_last(ticks, tick => tick.held.grip == :low and tick.is_flowing)
+  first = try raised.find_where(tick => tick.held.grip == :high)
+  last = try raised.find_last_where(tick => tick.held.grip == :high)
+  came_from = her_upright_hand(raised, first - 1)
 
-    previous = if is_away or held.grip == :low { none } else { held }
+  // If it's upright inside the circle, she has stopped the milk herself, and the path ends there.
+  left_by = if her_upright_hand(raised, last + 1) is some(next)
+      and not is_in_pouring_circle(next.place()) {
+    some(next)
+  } else {
+    none
   }
 
-  stroke_between(try first, try last)
+  stroke_between(reach(raised[first].held, came_from), reach(raised[last].held, left_by))
 }
 
-fn is_within_rim(place: Vec2) -> Bool { place.length() < hand.pouring_radius }
+// It's none if there's no such tick, if the pitcher was tipped then, or if she was away.
+fn her_upright_hand(ticks: [Tick], index: Int) -> Hand? {
+  tick = try ticks.get(index)
+  if tick.held.grip == :upright and not tick.is_away { tick.held } else { none }
+}
 
-// As far from one hand toward another as a raised pitcher still pours.
-fn edge_toward(inside: Hand, other: Hand) -> Point {
-  places = List.filled_by(101, percent => inside.place().mix(other.place(), F32(percent) / 100))
-  Point.near(places.last_where(is_within_rim) else inside.place())
+// As far from a hand toward another, if there is one, as a raised pitcher still pours.
+fn reach(from: Hand, toward: Hand?) -> Point {
+  other = toward else return point_of(from)
+  places = List.filled_by(101, percent => from.place().mix(other.place(), F32(percent) / 100))
+  Point.near(places.last_where(is_in_pouring_circle) else from.place())
 }
 
 fn stroke_between(from: Point, to: Point) -> Stroke? {

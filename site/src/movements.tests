@@ -26,7 +26,7 @@ test "the lessons' rounds, turns and strokes are all found" {
 }
 
 test "a pour with no hands has no movements" {
-  expect made_by([]) == Movements { low_holds: [], turns: [], stroke: none }
+  expect made_by([]) == Movements { low_holds: [], turns: [], stroke: none, path: none }
 }
 
 test "a round is a quarter second, and any break ends it" {
@@ -130,10 +130,7 @@ test "a stroke ends where the milk runs out" {
 }
 
 fn path_of(hands: List<Hand>) -> Stroke? {
-  path_in(Recording {
-    start: still(:low, 1)[0],
-    hands: still(:low, 20) + still(:upright, 20) + hands,
-  })
+  made_by(still(:low, 20) + still(:upright, 20) + hands).path
 }
 
 test "a raised hand's path runs from where it lands to the rim, though no milk falls" {

@@ -1,6 +1,6 @@
 import shading { cos, sin, vec2 }
 import ./lessons { Lesson }
-import ./helpers/made_up { pour }
+import ./helpers/made_up { pour, without_path }
 import ./old_pours { OldPour }
 import ./helpers/sample_pours {
   beside, blob, emptied, hasty_heart, heart_to_the_right, heart_with, lopsided_heart,
@@ -136,7 +136,7 @@ test "she's only told to slow down if Stroke fails first, with milk left and a p
     pour(stroke: (364, 1000), ran_dry: true, path: (0, 1000)),
   )
 
-  expect told(hers) == told(Measures { ..hers, path: none })
+  expect told(hers) == told(without_path(hers))
 }
 
 const ran_out = "You ran out of milk, so start with more."

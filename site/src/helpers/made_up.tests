@@ -26,8 +26,8 @@ pub fn pour(
       low_holds: List.filled(rounds, List.filled(15, middle)),
       turns: List.filled(turns, middle),
       stroke: stroke.map(from_middle),
+      path: path.map(from_middle),
     },
-    path: path.map(from_middle),
     foam: if specks == 0 {
       none
     } else {
@@ -39,4 +39,8 @@ pub fn pour(
     milk: 100,
     ran_dry,
   }
+}
+
+pub fn without_path(measured: Measures) -> Measures {
+  Measures { ..measured, movements: Movements { ..measured.movements, path: none } }
 }

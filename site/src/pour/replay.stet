@@ -2,8 +2,7 @@
 import json { Json }
 import ./cup { Cup }
 import ./hand { Hand }
-import ./ledger { Milk, specks_per_ml }
-import ./pitcher { Pitcher }
+import ./ledger { Milk }
 
 // `hands` has one for each tick. A pour that was saved without its `milk` had 180 ml.
 pub data Recording { start: Hand, hands: List<Hand>, milk: Milk = 180 }
@@ -72,20 +71,6 @@ pub fn Recording.outcome(self) -> Cup {
   var replay = Replay(self)
   while not replay.is_over() { replay.step() }
   replay.cup
-}
-
-// The hands up to the tick at which the last milk left the spout. It only follows the pitcher,
-// which is far quicker than pouring the cup.
-pub fn Recording.until_last_milk(self) -> Recording {
-  var jug = Pitcher { aim: @start.place() }, unpoured = @milk * specks_per_ml, ticks = 0
-  for tick, held in @hands {
-    jug.follow(held)
-    poured = min(jug.flow, unpoured)
-    unpoured -= poured
-    if poured > 0 { ticks = tick + 1 }
-  }
-
-  Recording { ..self, hands: @hands[..ticks] }
 }
 
 pub proof fn replays_give_the_same_cup(attempt: Attempt, replay: Replay) {
