@@ -4,9 +4,15 @@ import icons { Icon }
 import widgets/toasts
 import widgets/tooltips
 import ./card_view { TrainersCard }
+import ./input
+import ./judging
 import ./marks_view { Marks }
+import ./pictures
 import ./pour/ledger { least_milk, milk_step, most_milk }
 import ./practice { Practice }
+import ./readout
+import ./replay_choice
+import ./settings
 import ./shelf
 import ./shelf_view { RecentScores, Shelf }
 import ./studio
@@ -21,13 +27,17 @@ claim never uses Practice.step_with_controls except [studio.run_tick]
 claim never uses shelf.add except [studio.run_tick]
 
 // Her cup counts for the pour that's being replayed, so only picking one changes which that is.
-claim never uses studio.cue except [studio.choose]
+claim never uses replay_choice.choose except [
+  ReplayStation,
+  shelf_view.Shelf,
+  replay_choice.replace_missing_pour,
+]
 
 view Page() {
   <main
     class="dark"
-    on.keydown={if event.key == "Shift" { studio.set_key(event, true) }}
-    on.keyup={studio.set_key(event, false)}
+    on.keydown={if event.key == "Shift" { input.set_key(event, true) }}
+    on.keyup={input.set_key(event, false)}
   >
     <Masthead/>
     <ReplayStation/>
@@ -36,7 +46,7 @@ view Page() {
     <Shelf/>
     <toasts.ToastList/>
     <tooltips.Tooltips/>
-    if studio.has_gpu == false {
+    if pictures.has_gpu == false {
       <p class="alert" role="alert">"This page needs a browser that has WebGPU."</p>
     }
   </main>
@@ -61,21 +71,21 @@ view Masthead() {
       <input
         type="range"
         aria-label="Milk"
-        aria-valuetext="{studio.milk} ml"
+        aria-valuetext="{settings.milk} ml"
         min={least_milk}
         max={most_milk}
         step={milk_step}
-        value={studio.milk}
-        on.input={studio.set_milk(value)}
+        value={settings.milk}
+        on.input={settings.set_milk(value)}
       />
-      <span class="amount">"{studio.milk} ml"</span>
+      <span class="amount">"{settings.milk} ml"</span>
     </label>
     <label>
       <input
         type="checkbox"
         role="switch"
-        checked={studio.shows_guide}
-        on.change={studio.set_guide(checked)}
+        checked={settings.shows_guide}
+        on.change={settings.set_guide(checked)}
       />
       "Guide"
     </label>
@@ -83,8 +93,8 @@ view Masthead() {
       <input
         type="checkbox"
         role="switch"
-        checked={studio.is_slow}
-        on.change={studio.set_slow(checked)}
+        checked={settings.is_slow}
+        on.change={settings.set_slow(checked)}
       />
       "Slow"
     </label>
@@ -97,11 +107,13 @@ view ReplayStation() {
       class="cup"
       role="img"
       aria-label="The replayed cup"
-      on.mount={studio.hang(:replay_cup, element)}
+      on.mount={pictures.hang(:replay_cup, element)}
     ></canvas>
     <header>
-      <hgroup><h2>{studio.exhibit?.title else "Replay"}</h2><p>{studio.advice}</p></hgroup>
-      if studio.chosen is :hers(id) {
+      <hgroup>
+        <h2>{replay_choice.exhibit?.title else "Replay"}</h2><p>{replay_choice.caption}</p>
+      </hgroup>
+      if replay_choice.chosen is :hers(id) {
         <button
           class="ghost icon"
           aria-label="Throw away"
@@ -115,14 +127,14 @@ view ReplayStation() {
         class="ghost icon"
         aria-label="Play again"
         data-tip="Play again"
-        on.click={studio.choose(studio.chosen)}
+        on.click={replay_choice.choose(replay_choice.chosen)}
       >
         <Icon name={icons.rotate_ccw}/>
       </button>
     </header>
-    if studio.chosen is :lesson(lesson) { <RecentScores lesson={lesson}/> }
+    if replay_choice.chosen is :lesson(lesson) { <RecentScores lesson={lesson}/> }
     <SideView picture={:replay_side} label="The replayed cup from the side"/>
-    <Figures tally={studio.replay_tally}/>
+    <Figures tally={readout.replay_tally}/>
   </section>
 }
 
@@ -133,44 +145,44 @@ view HerStation() {
       role="img"
       aria-label="Your cup"
       tabindex="0"
-      on.mount={studio.hang(:her_cup, element)}
-      on.keydown={studio.set_key(event, true)}
-      on.blur={studio.lose_focus()}
-      on.pointerdown={studio.press(event)}
-      on.pointermove={studio.point(event)}
-      on.pointerup={studio.release(event)}
-      on.pointercancel={studio.leave(event)}
-      on.pointerleave={studio.leave(event)}
+      on.mount={pictures.hang(:her_cup, element)}
+      on.keydown={input.set_key(event, true)}
+      on.blur={input.lose_focus()}
+      on.pointerdown={input.press(event)}
+      on.pointermove={input.point(event)}
+      on.pointerup={input.release(event)}
+      on.pointercancel={input.leave(event)}
+      on.pointerleave={input.leave(event)}
       on.contextmenu.prevent={}
     ></canvas>
-    if studio.on_counter is some(judged) and card_view.marked is some(check) {
+    if judging.on_counter is some(judged) and card_view.marked is some(check) {
       <Marks judged={judged} check={check}/>
     }
     <header>
       <hgroup>
         <h2>"Your cup"</h2>
         <p role="status">
-          if studio.likeness is some(percent) and studio.exhibit is some(model) {
+          if judging.likeness is some(percent) and replay_choice.exhibit is some(model) {
             "Press for a fresh cup. "
             <small class="likeness">"{percent}% like {model.title}."</small>
           } else {
-            <span class="for-mouse">{studio.hint.text}</span>
-            <span class="for-touch">{studio.hint.touch_text()}</span>
+            <span class="for-mouse">{readout.hint.text}</span>
+            <span class="for-touch">{readout.hint.touch_text()}</span>
           }
         </p>
       </hgroup>
     </header>
     <SideView picture={:her_side} label="Your cup from the side"/>
-    <Figures tally={studio.her_tally}/>
+    <Figures tally={readout.her_tally}/>
   </section>
 }
 
-view SideView(picture: studio.Picture, label: Str) {
+view SideView(picture: pictures.Picture, label: Str) {
   <canvas
     class="side-view"
     role="img"
     aria-label={label}
-    on.mount={studio.hang(picture, element)}
+    on.mount={pictures.hang(picture, element)}
   ></canvas>
 }
 

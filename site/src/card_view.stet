@@ -1,8 +1,8 @@
 // The trainer's card. It has its own part of the page, whether or not there's a cup to judge.
 import icons { Icon }
 import ./card { Check, top_score }
+import ./judging
 import ./remarks { Remark }
-import ./studio
 
 var pointed_at: Check? = none
 var picked: Check? = none
@@ -15,7 +15,7 @@ fn pick(check: Check) { (@picked, @pointed_at) = (check, none) }
 
 // A button that's removed isn't told that it has lost the pointer or the focus.
 task clear_marks {
-  run while studio.on_counter is none
+  run while judging.on_counter is none
 
   (@picked, @pointed_at) = (none, none)
 }
@@ -23,13 +23,13 @@ task clear_marks {
 pub view TrainersCard() {
   <section class="trainer" aria-label="The trainer's card">
     <p role="status">
-      if studio.judged is some(judged) {
+      if judging.judged is some(judged) {
         <span class="verdict">
-          if studio.on_counter is none { <small>"Last cup"</small> }
+          if judging.on_counter is none { <small>"Last cup"</small> }
           <strong class="score">"{judged.score()} of {top_score}"</strong>
         </span>
         <span class="sentence">{remarks.sentence(judged)}</span>
-      } else if studio.has_served {
+      } else if judging.has_served {
         "Judging your cup…"
       } else {
         "Serve a cup, and it gets seven checks against the replay."
@@ -38,7 +38,7 @@ pub view TrainersCard() {
     <ul>
       for check in Check.all {
         <li>
-          if studio.on_counter is some(judged) {
+          if judging.on_counter is some(judged) {
             <Tile remark={remarks.on(judged, check)}/>
           } else {
             <div class="tile blank"><b>{check.title}</b>{check.limit}</div>

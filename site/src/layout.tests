@@ -3,7 +3,9 @@ import test_tabs { BoundingBox, BrowserTab, css, role }
 import ./card { Check }
 import ./helpers/pouring { pour_low, pour_short_stroked_heart, serve }
 import ./helpers/storing { store_heart }
-import ./helpers/viewing { her_cup, her_figures, is_crema, look, open_page, pass_time, replay_cup, to_pixels }
+import ./helpers/viewing {
+  her_cup, her_figures, is_crema, look, open_page, pass_time, replay_cup, to_pixels,
+}
 
 with test_tabs
 

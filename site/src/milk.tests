@@ -2,7 +2,9 @@
 import test_tabs { BrowserTab, css, role }
 import ./helpers/pouring { finish_heart, pour_heart, pour_low, serve }
 import ./helpers/storing { reopen }
-import ./helpers/viewing { color_from_side, her_cup, her_figures, is_foam, look, open_page, pass_time, replay_figures }
+import ./helpers/viewing {
+  color_from_side, her_cup, her_figures, is_foam, look, open_page, pass_time, replay_figures,
+}
 
 with test_tabs
 

@@ -1,7 +1,10 @@
 // What the GPU draws, read back from the page a pixel at a time.
 import test_tabs { css, open_tab, role, wait }
 import ./helpers/pouring { move_to, pour_low }
-import ./helpers/viewing { color_from_side, color_in, her_cup, her_figures, is_crema, is_foam, is_steel, look, open_page, pass_time, replay_cup }
+import ./helpers/viewing {
+  color_from_side, color_in, her_cup, her_figures, is_crema, is_foam, is_steel, look, open_page,
+  pass_time, replay_cup,
+}
 
 with test_tabs
 

@@ -1,7 +1,10 @@
 import test_tabs { BrowserTab, TestColor, css, role }
 import ./helpers/pouring { move_to, pour_and_serve, pour_low, serve, stop_pouring }
 import ./helpers/storing { reopen }
-import ./helpers/viewing { color_in, her_cup, her_figures, is_crema, is_foam, look, open_page, pass_time, replay_cup, replay_figures }
+import ./helpers/viewing {
+  color_in, her_cup, her_figures, is_crema, is_foam, look, open_page, pass_time, replay_cup,
+  replay_figures,
+}
 import ./old_pours { OldPour, record }
 
 with test_tabs

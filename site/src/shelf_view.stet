@@ -4,8 +4,8 @@ import icons { Icon }
 import ./card { top_score }
 import ./lessons { Lesson }
 import ./portrait { Portrait }
+import ./replay_choice
 import ./shelf { Exhibit }
-import ./studio
 
 pub view Shelf() {
   <nav class="shelf" aria-label="Pours to replay">
@@ -26,8 +26,8 @@ view SmallCup(exhibit: Exhibit) {
     <button
       class="plain"
       class.own={exhibit.choice is :hers(_)}
-      aria-pressed={studio.chosen == exhibit.choice}
-      on.click={studio.choose(exhibit.choice)}
+      aria-pressed={replay_choice.chosen == exhibit.choice}
+      on.click={replay_choice.choose(exhibit.choice)}
     >
       <span class="small-cup" aria-hidden="true">
         if exhibit.portrait is some(picture) {
