@@ -1,10 +1,11 @@
 // What a check measured, drawn over her cup for both pours. It's a layer of its own, so the cup
 // under it is drawn as it always is.
 import shading { Vec2, sqrt, vec2 }
-import ./card { Card, Check, Split }
+import ./card { Card, Check }
 import ./draw/scene
 import ./measures { Measures }
 import ./movements { Point, Stroke, Way }
+import ./split { Split }
 
 // The drawing is in a Point's units.
 const radius: F32 = 1000

@@ -15,6 +15,10 @@ const shortest_round = ticks_per_second / 4
 const shortest_swing = 4 * per_mm
 const shortest_stroke = 4 * per_mm
 
+// The tangent of 20°, rounded up.
+const widest_slant = 363_970_235
+const whole_slant = 1_000_000_000
+
 pub data Point { x: Offset, y: Offset }
 
 // The way from one point to another, with y running down the screen.
@@ -44,6 +48,11 @@ pub fn Way.dot(self, other: Way) -> Int { @x * other.x + @y * other.y }
 pub fn Way.cross(self, other: Way) -> Int { @x * other.y - @y * other.x }
 
 pub fn Way.length_squared(self) -> Int { @dot(self) }
+
+// Whether two ways are within 20° of each other.
+pub fn Way.is_aligned_with(self, other: Way) -> Bool {
+  @cross(other).abs() * whole_slant <= @dot(other) * widest_slant
+}
 
 pub fn Stroke.way(self) -> Way { @from.way_to(@to) }
 

@@ -1,6 +1,7 @@
 // A card in words: the figures for each check, and the one thing that she should change.
 import math { pi }
-import ./card { Card, Check, is_aligned }
+import ./advice { Advice }
+import ./card { Card, Check }
 import ./measures { Measures }
 import ./movements { Point, Way, per_mm }
 import ./pour/ledger { specks_per_ml }
@@ -49,7 +50,7 @@ fn gap(judged: Card, check: Check) -> Text? {
       (hers, model) =
         ((try judged.hers.movements.stroke).way(), (try judged.model.movements.stroke).way())
       degrees = F64(hers.cross(model).abs()).atan2(F64(hers.dot(model))) * 180.0 / pi
-      "{rounded(degrees.to_fixed(0), "20", is_aligned(hers, model))}° off"
+      "{rounded(degrees.to_fixed(0), "20", hers.is_aligned_with(model))}° off"
     }
     :place => {
       off = (try judged.hers.foam).middle.way_to((try judged.model.foam).middle)
@@ -80,11 +81,17 @@ fn along_axis(way: Way, at_zero: Heading) -> Text {
 // ## The sentence
 
 pub fn sentence(judged: Card) -> Text {
-  if judged.needs_more_milk() { return "You ran out of milk, so start with more." }
-  if judged.needs_slower_stroke() { return "Stroke more slowly, so that the milk can keep up." }
+  match Advice.on(judged) {
+    :change_nothing => "Every check passes, so pour your next the same way."
+    :more_milk => "You ran out of milk, so start with more."
+    :slower_stroke => "Stroke more slowly, so that the milk can keep up."
+    :mend(check) => how_to_mend(judged, check)
+  }
+}
 
+fn how_to_mend(judged: Card, first_failed: Check) -> Text {
   Card { hers, model } = judged
-  match judged.first_failed() else return "Every check passes, so pour your next the same way." {
+  match first_failed {
     :spill if hers.is_full => "Stop the milk sooner, before the cup runs over."
     :spill => {
       puddle = hers.widest_puddle else panic("spilled milk makes a puddle")
