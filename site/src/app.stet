@@ -16,7 +16,7 @@ import ./settings
 import ./shelf
 import ./shelf_view { RecentScores, Shelf }
 import ./studio
-import ./tally { Tally }
+import ./tally { Tally, in_ml }
 
 // There's just one way to serve a cup. studio.run_tick calls Practice.step_with_controls, which
 // calls Practice.step. So every served cup spends her presses, and goes on the shelf.
@@ -205,5 +205,5 @@ view Figures(tally: Tally) {
 }
 
 view Figure(label: Str, tenths: Int, ...div) {
-  <div ...><dt>{label}</dt><dd>"{tenths / 10}.{tenths % 10} ml"</dd></div>
+  <div ...><dt>{label}</dt><dd>"{in_ml(tenths)} ml"</dd></div>
 }

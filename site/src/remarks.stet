@@ -4,7 +4,7 @@ import ./advice { Advice }
 import ./card { Card, Check }
 import ./measures { Measures }
 import ./movements { Point, Way, per_mm }
-import ./pour/ledger { specks_per_ml }
+import ./tally { in_ml, tenths_in }
 
 const middle_of_cup = Point { x: 0, y: 0 }
 
@@ -24,9 +24,9 @@ pub fn on(judged: Card, check: Check) -> Remark {
 fn figure(judged: Card, check: Check) -> Text {
   Measures { movements, foam, spilled, .. } = judged.hers
   match check {
-    :spill => "{rounded(ml(spilled), "0.5", judged.passes(:spill))} ml"
+    :spill => "{rounded(in_ml(tenths_in(spilled)), "0.5", judged.passes(:spill))} ml"
     :rounds => "{movements.rounds()}"
-    :foam => "{ml(judged.hers.on_top())} ml"
+    :foam => "{in_ml(tenths_in(judged.hers.on_top()))} ml"
     :wiggle => movements.turns.size.with_noun("turn", "turns")
     :stroke => {
       way = (movements.stroke else return "no stroke").way()
@@ -63,12 +63,6 @@ fn gap(judged: Card, check: Check) -> Text? {
 // A figure that fails mustn't look as if it were on its limit.
 fn rounded(shown: Str, limit: Str, passes: Bool) -> Text {
   if shown == limit and not passes { ">{limit}" } else { shown }
-}
-
-// It's rounded down, as the figures under the cups are.
-fn ml(specks: Int) -> Text {
-  tenths = specks * 10 / specks_per_ml
-  "{tenths / 10}.{tenths % 10}"
 }
 
 fn mm(way: Way) -> F64 { F64(way.length_squared()).sqrt() / F64(per_mm) }

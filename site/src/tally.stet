@@ -1,9 +1,15 @@
 // The ledger as the page shows it, in tenths of a milliliter.
-import ./pour/ledger { Ledger, specks_per_ml }
+import ./pour/ledger { Ledger, Specks, specks_per_ml }
 
 const specks_per_tenth = specks_per_ml / 10
 
 pub data Tally { in_pitcher: Int = 1800, below: Int = 0, on_top: Int = 0, spilled: Int = 0 }
+
+// Every amount that she's shown starts from this, which rounds down.
+pub fn tenths_in(specks: Specks) -> Int { specks / specks_per_tenth }
+
+// A number of tenths as milliliters, with no unit.
+pub fn in_ml(tenths: Int) -> Text { "{tenths / 10}.{tenths % 10}" }
 
 pub fn Tally.of(ledger: Ledger) -> Tally {
   // The figures add up even after they're rounded, and none is off by as much as 0.3 ml.
@@ -23,7 +29,7 @@ pub fn Tally.of(ledger: Ledger) -> Tally {
   claim is_rounded_down(result.on_top, ledger.on_top)
   claim if ledger.in_pitcher > 0 { is_rounded_down(result.spilled, ledger.spilled) }
 
-  (below, on_top) = (ledger.below / specks_per_tenth, ledger.on_top / specks_per_tenth)
+  (below, on_top) = (tenths_in(ledger.below), tenths_in(ledger.on_top))
   outside_cup = ledger.milk * 10 - below - on_top
 
   // If all of the milk is in the cup, what's rounded off has to be shown there too.
@@ -32,7 +38,7 @@ pub fn Tally.of(ledger: Ledger) -> Tally {
   }
 
   // Otherwise it goes to the pitcher, unless that would put milk in an empty one.
-  spilled = if ledger.in_pitcher == 0 { outside_cup } else { ledger.spilled / specks_per_tenth }
+  spilled = if ledger.in_pitcher == 0 { outside_cup } else { tenths_in(ledger.spilled) }
   Tally { in_pitcher: outside_cup - spilled, below, on_top, spilled }
 }
 

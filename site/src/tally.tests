@@ -20,6 +20,9 @@ test "fifteen specks make a tenth of a milliliter, and fewer are shown in the pi
   expect figures(15, 30, 45) == [1794, 1, 2, 3]
 }
 
+expect [0, 14, 15, 149, 150, 27_000].map(specks => in_ml(tenths_in(specks)))
+  == ["0.0", "0.0", "0.1", "0.9", "1.0", "180.0"]
+
 test "a cup that's filled to the brim shows nothing spilled" {
   expect figures(22_486, 14, 0) == [301, 1499, 0, 0]
 }
