@@ -12,7 +12,13 @@
 
   /* A cup is two thirds of its picture, so it's never under 120 px across. The page scrolls instead. */
   --least-picture: 184px;
-  --least-station: calc(var(--least-picture) + 6rem);
+
+  /* The height that a station keeps for its text: its title, its last ten scores and its figures. */
+  --text-height: 6rem;
+  --least-station: calc(var(--least-picture) + var(--text-height));
+
+  /* The part of that which is kept for the last ten scores, even when there are none. */
+  --scores-height: 1.1rem;
 }
 
 body { background: #17100c; }
@@ -44,7 +50,7 @@ main > .alert { position: fixed; inset: 45% 0 auto; width: fit-content; margin: 
    the cups are level and never move. */
 .station {
   display: grid;
-  grid-template: "title title" auto "recent recent" minmax(var(--recent, 1.1rem), auto) "side view" minmax(0, 1fr) "figures figures" auto / auto minmax(0, 1fr);
+  grid-template: "title title" auto "recent recent" minmax(var(--scores-height), auto) "side view" minmax(0, 1fr) "figures figures" auto / auto minmax(0, 1fr);
   overflow: hidden;
   container-type: size;
   border-radius: 0.8rem;
@@ -70,8 +76,9 @@ main > .alert { position: fixed; inset: 45% 0 auto; width: fit-content; margin: 
 .marks .dot { fill: var(--ink); stroke: none; }
 .marks text { fill: var(--ink); stroke: #fff; stroke-width: 30; paint-order: stroke; font: 700 190px var(--font-sans); text-anchor: middle; dominant-baseline: central; }
 
-/* It's as large as its height allows, while leaving the cup most of the width. */
-.side-view { grid-area: side; align-self: end; width: min(39cqw, 0.8 * (100cqh - var(--captions, 6rem)), 100cqw - var(--least-picture)); aspect-ratio: 4 / 5; }
+/* It's as large as the height between the station's text allows, while leaving the cup most of the
+   width. */
+.side-view { grid-area: side; align-self: end; width: min(39cqw, 0.8 * (100cqh - var(--text-height)), 100cqw - var(--least-picture)); aspect-ratio: 4 / 5; }
 
 .station > footer { grid-area: figures; }
 .bar { display: flex; height: 0.45rem; }
@@ -143,24 +150,94 @@ button.tile { outline-offset: -2px; }
 .small-cup { width: 3.6rem; height: 3.6rem; border: 2px solid var(--cream); border-radius: 50%; background: radial-gradient(#a86a35 45%, #77421f 72%); box-shadow: 0 0 0 3px var(--glaze); }
 .small-cup canvas { display: block; width: 100%; height: 100%; }
 
-@container (width < 33rem) {
-  .station dl { display: flex; justify-content: space-between; padding: 0.2rem 0.5rem; font-size: clamp(0.625rem, 2.75cqw, 0.72rem); line-height: 1.25; }
-  .station hgroup p { font-size: 0.8rem; }
-  .side-view { --captions: 5.2rem; }
+/* ## Windows of other sizes
+
+   The rules above are for a large, wide window. Each section below makes one choice, and a window
+   matches at most one of its queries. If it matches none, it keeps the rules above. No query undoes
+   another, so their order doesn't matter. src/layout.tests names the same sizes.
+
+   1. Where the cups and the card go
+
+      Layout    Window                               Cups                    Card
+      low       49.5rem or wider, under 36rem high   side by side            beside them
+      phone     tall, and under 30rem wide           hers below, and large   below, to scroll to
+      stacked   otherwise tall, or under 35.5rem     hers below the replay   below them
+      wide      any other                            side by side            below them */
+
+/* Low */
+@media (width >= 49.5rem) and (height < 36rem) {
+  main { grid-template: auto minmax(var(--least-station), 1fr) auto / repeat(2, minmax(0, 1fr)) 16.5rem; }
+  .trainer { grid-area: 2 / 3 / 4; grid-template-rows: minmax(4rem, auto) minmax(0, 1fr); }
+  .trainer > p { font-size: 0.8rem; }
+  .trainer ul { grid-template: repeat(4, minmax(0, 1fr)) / minmax(0, 4fr) minmax(0, 5fr); }
+  .shelf { grid-column: 1 / 3; }
 }
 
-@container (width < 22.25rem) {
-  .station > header { padding-left: 0.5rem; }
-  .station > header button { max-width: 2.3rem; min-width: 0; }
-  .station hgroup { gap: 0.4rem; }
-  .station h2 { font-size: 0.9rem; }
-  .station hgroup p { font-size: 0.68rem; line-height: 1.1; }
-  .station dl { font-size: 0.66rem; }
-  .station dl div { flex-direction: column; }
-  .side-view { --captions: 6rem; }
-  .recent { padding-inline: 0.5rem; font-size: 0.68rem; }
-  .recent ol { column-gap: 0.3em; }
+/* Phone. Her cup comes first, since a finger needs room, and the page scrolls to the checks and the
+   shelf. The stations share --room, which is the height that leaves the card's sentence in sight. */
+@media (aspect-ratio < 1) and (width < 30rem) {
+  main {
+    --room: calc(max(100svh, 40rem) - 10.5rem);
+    grid-template: auto minmax(clamp(12rem, 0.38 * var(--room), 14rem), 1fr) min(70vw + 4rem, 0.62 * var(--room)) auto auto / minmax(0, 1fr);
+  }
+
+  .hers { --scores-height: 0rem; }
+  .hers .side-view { width: clamp(22cqw, 100cqw - (100cqh - 4rem), 39cqw); }
 }
+
+/* Stacked. As on a phone, her cup needn't be level with the replay, so it keeps no room for scores. */
+@media ((aspect-ratio < 1) and (width >= 30rem)) or ((aspect-ratio >= 1) and (width < 35.5rem)) {
+  main { grid-template: auto minmax(12rem, 2fr) minmax(calc(var(--least-station) - var(--scores-height)), 2.8fr) auto auto / minmax(0, 1fr); }
+  .hers { --scores-height: 0rem; }
+}
+
+/* 2. How many rows the checks take when the card is below the cups: one, two or three. Stroke,
+      Place and Balance come last, and have the longest figures. */
+
+@media (24rem <= width < 44rem) {
+  .trainer { grid-template-rows: minmax(2.3rem, auto) 5.7rem; }
+  .trainer ul { grid-template: repeat(2, minmax(0, 1fr)) / repeat(24, minmax(0, 1fr)); }
+  .trainer li:nth-child(-n + 4) { grid-column: span 6; }
+  .trainer li:nth-child(5) { grid-column: span 8; }
+  .trainer li:nth-child(6) { grid-column: span 9; }
+  .trainer li:nth-child(7) { grid-column: span 7; }
+}
+
+@media (width < 24rem) {
+  .trainer { grid-template-rows: minmax(3rem, auto) 8.7rem; }
+  .trainer ul { grid-template: repeat(3, minmax(0, 1fr)) / repeat(6, minmax(0, 1fr)); }
+  .trainer li:nth-child(-n + 3) { grid-column: span 2; }
+  .trainer li:nth-child(n + 4) { grid-column: span 3; }
+}
+
+/* 3. How small the checks' type is. In the widest windows it only shrinks beside the cups. */
+
+@media (width < 44rem) { .tile { padding-inline: 0.3em; font-size: 0.7rem; line-height: 1.2; } }
+@media (44rem <= width < 64rem) { .tile { padding-inline: 0.3em; font-size: 0.68rem; line-height: 1.15; } }
+@media (width >= 64rem) and (30rem <= height < 36rem) { .tile { font-size: 0.68rem; } }
+@media (width >= 64rem) and (height < 30rem) { .tile { padding-inline: 0.3em; font-size: 0.68rem; line-height: 1.2; } }
+
+/* 4. How many rows the top of the page takes: one, two or three. */
+
+/* The instructions go under the title and the controls. */
+@media (width >= 35.5rem) and ((width < 48rem) or (aspect-ratio < 1)) {
+  main > header { flex-wrap: wrap; gap: 0 0.7rem; }
+  .how { order: 1; width: 100%; }
+}
+
+/* The title, the controls and the instructions each have a row. */
+@media (width < 35.5rem) {
+  main > header { flex-wrap: wrap; gap: 0 0.7rem; }
+  h1 { width: 100%; }
+  main > header .milk { flex: 1; min-width: 0; }
+  .how { order: 1; width: 100%; }
+}
+
+/* 5. Whether the instructions shrink, as they do where a wide window is short of room. */
+
+@media (width < 56rem) and (aspect-ratio >= 1) { .how { font-size: 0.72rem; line-height: 1.2; } }
+
+/* 6. Whether the gaps, the title, the shelf and the card's sentence are compact. */
 
 @media (width < 44rem) or (height < 30rem) {
   main { gap: 0.4rem; padding: 0.4rem; }
@@ -172,66 +249,26 @@ button.tile { outline-offset: -2px; }
   .shelf p { flex: 1 0 5.5rem; font-size: 0.65rem; line-height: 1.2; margin: 0; }
   .trainer > p { font-size: 0.8rem; }
   .score { font-size: 1.2rem; }
-  .tile { padding-inline: 0.3em; font-size: 0.7rem; line-height: 1.2; }
 }
 
-@media (44rem <= width < 64rem) { .tile { padding-inline: 0.3em; font-size: 0.68rem; line-height: 1.15; } }
+/* 7. How a station sets its text. This goes by the station's own width, and not the window's. */
 
-/* In a narrow window the checks take two rows. */
-@media (width < 44rem) {
-  .trainer { grid-template-rows: minmax(2.3rem, auto) 5.7rem; }
-  .trainer ul { grid-template: repeat(2, minmax(0, 1fr)) / repeat(24, minmax(0, 1fr)); }
-  .trainer li { grid-column: span 6; }
-  .trainer li:nth-child(5) { grid-column: span 8; }
-  .trainer li:nth-child(6) { grid-column: span 9; }
-  .trainer li:nth-child(7) { grid-column: span 7; }
+/* Smaller text leaves the side view more height. */
+@container (22.25rem <= width < 33rem) {
+  .station hgroup p { font-size: 0.8rem; }
+  .station dl { display: flex; justify-content: space-between; padding: 0.2rem 0.5rem; font-size: clamp(0.625rem, 2.75cqw, 0.72rem); line-height: 1.25; }
+  .side-view { --text-height: 5.2rem; }
 }
 
-/* In the narrowest they take three. */
-@media (width < 24rem) {
-  .trainer { grid-template-rows: minmax(3rem, auto) 8.7rem; }
-  .trainer ul { grid-template: repeat(3, minmax(0, 1fr)) / repeat(6, minmax(0, 1fr)); }
-  .trainer li:nth-child(n) { grid-column: span 2; }
-  .trainer li:nth-child(n + 4) { grid-column: span 3; }
-}
-
-/* In a low window the card stands beside the cups, if that leaves them room. */
-@media (height < 36rem) and (width >= 49.5rem) {
-  main { grid-template: auto minmax(var(--least-station), 1fr) auto / repeat(2, minmax(0, 1fr)) 16.5rem; }
-  .trainer { grid-area: 2 / 3 / 4; grid-template-rows: minmax(4rem, auto) minmax(0, 1fr); }
-  .trainer ul { grid-template: repeat(4, minmax(0, 1fr)) / minmax(0, 4fr) minmax(0, 5fr); }
-  .trainer li:nth-child(n) { grid-column: auto; }
-  .trainer > p { font-size: 0.8rem; }
-  .tile { font-size: 0.68rem; }
-  .shelf { grid-column: 1 / 3; }
-}
-
-/* The controls leave the instructions little room, so those shrink, and then take a row of their own. */
-@media (width < 56rem) and (aspect-ratio >= 1) { .how { font-size: 0.72rem; line-height: 1.2; } }
-@media (width < 48rem) or (aspect-ratio < 1) {
-  main > header { flex-wrap: wrap; gap: 0 0.7rem; }
-  .how { order: 1; width: 100%; }
-}
-
-/* In a tall or narrow window the replay goes above her cup, and is smaller. */
-@media (aspect-ratio < 1) or (width < 35.5rem) {
-  main { grid-template: auto minmax(12rem, 2fr) minmax(calc(var(--least-station) - 1.1rem), 2.8fr) auto auto / minmax(0, 1fr); }
-  .hers { --recent: 0rem; }
-}
-
-/* A phone has no room for the controls beside the title. */
-@media (width < 35.5rem) {
-  h1 { width: 100%; }
-  main > header .milk { flex: 1; min-width: 0; }
-}
-
-/* On a phone her cup comes first, since a finger needs room, and the page scrolls to the checks and
-   the shelf. The stations share the height that leaves the card's sentence in sight. */
-@media (width < 30rem) and (aspect-ratio < 1) {
-  main {
-    --room: calc(max(100svh, 40rem) - 10.5rem);
-    grid-template-rows: auto minmax(clamp(12rem, 0.38 * var(--room), 14rem), 1fr) min(70vw + 4rem, 0.62 * var(--room)) auto auto;
-  }
-
-  .hers .side-view { width: clamp(22cqw, 100cqw - (100cqh - 4rem), 39cqw); }
+/* Each figure goes under its label, which takes that height back. */
+@container (width < 22.25rem) {
+  .station > header { padding-left: 0.5rem; }
+  .station > header button { max-width: 2.3rem; min-width: 0; }
+  .station hgroup { gap: 0.4rem; }
+  .station h2 { font-size: 0.9rem; }
+  .station hgroup p { font-size: 0.68rem; line-height: 1.1; }
+  .station dl { display: flex; justify-content: space-between; padding: 0.2rem 0.5rem; font-size: 0.66rem; line-height: 1.25; }
+  .station dl div { flex-direction: column; }
+  .recent { padding-inline: 0.5rem; font-size: 0.68rem; }
+  .recent ol { column-gap: 0.3em; }
 }

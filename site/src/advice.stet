@@ -48,8 +48,8 @@ spec fn needs_more_milk_by_rule(judged: Card) -> Bool {
     and hers.movements.rounds() < model.movements.rounds()
     and hers.on_top() < model.on_top()
   lacks_foam = failed == :foam and 100 * hers.on_top() < 85 * model.on_top()
-  lacks_stroke = failed == :stroke
-    and (hers.movements.stroke is none or is_only_too_short_by_rule(hers, model))
+  lacks_stroke =
+    failed == :stroke and (hers.movements.stroke is none or is_only_too_short_by_rule(hers, model))
   hers.ran_dry and hers.milk < 150 and (lacks_rounds or lacks_foam or lacks_stroke)
 }
 

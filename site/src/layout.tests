@@ -76,13 +76,85 @@ test "in a small window her cup is 120 px across, and every word, figure and sco
   expect small_windows.flat_map(((width, height)) => faults_at(tab, width, height)) == []
 }
 
+// Where style.css changes the layout, in pixels. Each is the first size that has the roomier
+// choice, and the numbers are those of its sections.
+const wider_than_phone = 480           // 1: 30rem
+const cups_side_by_side = 568          // 1 and 4: 35.5rem
+const room_for_card_beside = 792       // 1: 49.5rem
+const room_for_card_below = 576        // 1: 36rem high
+const checks_in_two_rows = 384         // 2: 24rem
+const checks_in_one_row = 704          // 2, 3 and 6: 44rem
+const checks_at_full_size = 1024       // 3: 64rem
+const top_in_one_row = 768             // 4: 48rem
+const instructions_at_full_size = 896  // 5: 56rem
+const too_high_for_compact = 480       // 6: 30rem high
+
+// Section 7 goes by a station's width. These are the windows in which a compact page's stations
+// reach 22.25rem, and in which their figures stop growing.
+const stacked_figures_in_a_line = 369
+const side_by_side_figures_in_a_line = 732
+const stacked_figures_at_full_size = 432
+
+const narrowest = 320
+const sideways_phone_width = 640
+const sideways_phone_height = 390
+
 // Layouts are tightest on either side of where they change.
 const widths = [
-  320, 368, 369, 383, 384, 432, 479, 480, 567, 568, 640, 703, 704, 732, 768, 791, 792, 896, 1024,
+  narrowest,
+  stacked_figures_in_a_line - 1, stacked_figures_in_a_line,
+  checks_in_two_rows - 1, checks_in_two_rows,
+  stacked_figures_at_full_size,
+  wider_than_phone - 1, wider_than_phone,
+  cups_side_by_side - 1, cups_side_by_side,
+  sideways_phone_width,
+  checks_in_one_row - 1, checks_in_one_row,
+  side_by_side_figures_in_a_line,
+  top_in_one_row,
+  room_for_card_beside - 1, room_for_card_beside,
+  instructions_at_full_size,
+  checks_at_full_size,
   1920,
 ]
 
-const heights = [163, 390, 480, 575, 576, 800, 1400]
+// The lowest is a laptop's window at a zoom of 400%.
+const heights = [
+  163,
+  sideways_phone_height,
+  too_high_for_compact,
+  room_for_card_below - 1,
+  room_for_card_below,
+  800,
+  1400,
+]
+
+// Where her cup is from the replay, where the card is from her cup, and the rows of checks.
+fn arrangement(tab: BrowserTab, width: Int, height: Int) -> Text {
+  tab.resize(width, height)
+  (replay, hers) = (tab.bounding_box(css(".replay")), tab.bounding_box(css(".hers")))
+  cups = if hers.y == replay.y { "side by side" } else { "stacked" }
+  card = if tab.bounding_box(css(".trainer")).y == hers.y { "beside" } else { "below" }
+  rows = Set.of(tab.bounding_boxes(css(".tile")).map(box => box.y.to_fixed(0))).size
+  "{cups}, card {card} in {rows}"
+}
+
+test "the cups and the card move at just the sizes that are named for them" {
+  set_time_limit(5m)
+  tab = open_page()
+  low = room_for_card_below - 1
+  expect arrangement(tab, checks_in_two_rows - 1, 800) == "stacked, card below in 3"
+  expect arrangement(tab, checks_in_two_rows, 800) == "stacked, card below in 2"
+  expect arrangement(tab, cups_side_by_side - 1, 390) == "stacked, card below in 2"
+  expect arrangement(tab, cups_side_by_side, 390) == "side by side, card below in 2"
+  expect arrangement(tab, checks_in_one_row - 1, low) == "side by side, card below in 2"
+  expect arrangement(tab, checks_in_one_row, low) == "side by side, card below in 1"
+  expect arrangement(tab, room_for_card_beside - 1, low) == "side by side, card below in 1"
+  expect arrangement(tab, room_for_card_beside, low) == "side by side, card beside in 4"
+  expect arrangement(tab, room_for_card_beside, room_for_card_below)
+    == "side by side, card below in 1"
+  expect arrangement(tab, 800, 800) == "side by side, card below in 1"
+  expect arrangement(tab, 800, 801) == "stacked, card below in 1"
+}
 
 type Scene = judged | pouring | beside_her_own
 
