@@ -131,6 +131,7 @@ test "if she switches tabs just after a click that pours no milk, her last cup c
   expect tab.texts(css(".own")) == ["Pour 1"] and tab.texts(css(".recent li")) == ["7"]
 }
 
+// A test can't hold the right button down, so this only tries a click.
 test "a right click starts no cup" {
   set_time_limit(5m)
   tab = open_page()
