@@ -26,7 +26,8 @@ claim never uses Practice.step_with_controls except [studio.run_tick]
 // Nothing else is added to the shelf.
 claim never uses shelf.add except [studio.run_tick]
 
-// Her cup counts for the pour that's being replayed, so only picking one changes which that is.
+// Her cup counts for the pour that's being replayed, so that only changes when she picks one in
+// these two views, or when it's thrown away.
 claim never uses replay_choice.choose except [
   ReplayStation,
   shelf_view.Shelf,

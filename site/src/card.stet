@@ -47,7 +47,7 @@ pub fn Card.passes(self, check: Check) -> Bool {
     }
     :balance => {
       model = @model_split() else return true
-      @her_split() is some(hers) and is_balanced(hers, model)
+      @her_split() is some(hers) and split_passes(hers, model)
     }
   }
 }
@@ -92,7 +92,7 @@ pub fn Card.her_split(self) -> Split? {
   if @model_split() is some(model) { hers.facing_as(model) } else { hers }
 }
 
-fn is_balanced(hers: Split, model: Split) -> Bool {
+fn split_passes(hers: Split, model: Split) -> Bool {
   hers.lead_over(model).abs() * 10 <= hers.specks * model.specks
 }
 

@@ -11,10 +11,10 @@ import ./tally { Tally }
 // A pour is over once no milk has fallen for this long. A shorter pause is part of the pour.
 const patience_ticks = 110
 
-// `standing` is the cup that's on the counter between attempts. It's the last that was served, and
-// `served` is its recording, or else it's a fresh one. An attempt only hides it, until that's
-// served in turn. `milk` is what her next attempt will start with. `dry_ticks` counts the ticks
-// since milk was last in the air or she last pressed.
+// `standing` is the cup on the counter between attempts, and an attempt only hides it. It's her
+// last served cup, whose recording is `served`, or a fresh one if she hasn't served any. `milk` is
+// what her next attempt will start with. `dry_ticks` counts the ticks since milk was last in the
+// air or she was last pressing.
 pub type Practice {
   standing: Cup,
   served: Recording? = none,
